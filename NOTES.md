@@ -1,0 +1,17 @@
+# Notes
+
+## Open questions
+- **Does a mark that overlaps nothing need a ruling?** The spec has editors rule only on overlaps, yet only approved marks are collected or charged. Here an editor may rule on any mark, and releasing a proof approves those that are left.
+- **Is a line that's altered in two rounds one line or two?** Here it's two, since each round is set afresh and its lines are numbered afresh. The allowance is for the whole book, and isn't renewed.
+- **May a proofreader's mark be an author alteration?** Here it can't, even by an editor's reclassifying it, since the author would pay for a change that they didn't ask for.
+- **What does added text cost?** Only the lines of the proof that a mark touches are counted, so a paragraph that's inserted in one line counts as one line.
+- **When is a bill final?** The service takes no payments, so the bill is a running total. An editor can still change it after a release, by reclassifying a mark.
+
+## Rules that must always hold
+1. The typesetter never gets two corrections that overlap, nor any mark before an editor has released its proof.
+2. Once a proof is released, its corrections stay as they are: none is added, lost, reworded or ruled on again.
+3. An author pays only for lines that approved alterations touch, beyond the allowance, at the contract's price. Fixes, rejected marks and other people's marks cost them nothing.
+4. A line of a proof counts once, however many alterations touch it.
+5. Only a book's editor rules on a mark, reclassifies it or releases a proof.
+6. The text under a mark, and the contract behind a bill, never change.
+7. Nobody sees or changes a book that they don't work on, apart from the publisher.
