@@ -1,0 +1,54 @@
+// The proof correction desk. NOTES.md lists the rules that must always hold, and README.md says how
+// each is checked.
+
+import codec
+import cores
+import settings
+import system
+import server/auth
+import server/config
+import server/http
+import server/saved_state
+import ./people
+import ./state { database, publisher_rank }
+
+fn add_routes(edit router: http.Router<Text>) {
+  people.add_routes(edit router)
+  router.health("/healthz", () => true)
+}
+
+// The publisher's token is a setting, and everyone else's was issued by the publisher.
+fn sign_in(publisher: config.Tokens, request: http.SignInRequest) -> auth.SignIn<Text> {
+  if auth.verify_token(request.bearer(), publisher) is some(proof) {
+    return auth.by_proof(proof, publisher_rank)
+  }
+
+  auth.by_hash(request.bearer(), hash => {
+    person = database.state().token_holder(codec.hex(hash)) else return :unknown
+    :found(person, 0)
+  })
+}
+
+pub fn main() {
+  system.private_file_modes()  // so that this machine's other users can't read what it saves
+  host = settings.host("HOST") else "127.0.0.1"
+  port = settings.port("PORT") else 8080
+  publisher = config.token_from_env("PUBLISHER_TOKEN", "publisher")
+  http_config = http.Config { max_body: 65_536, staff_role: publisher_rank }
+
+  // Check the settings first, since opening the data may upgrade it, and that can't be undone.
+  http_config.validate(host)
+  with saved_state.Store = database.open() {
+    cores.each(config.core_count(port), _ => {
+      http.serve(
+        host,
+        port,
+        http_config,
+        request => sign_in(publisher, request),
+        http.coded_errors,
+        add_routes,
+        store: database.upkeep(),
+      )
+    })
+  }
+}

@@ -1,0 +1,49 @@
+// The stored data, and the rules that every change to it has to follow.
+import error
+import server/saved_state { Tx }
+import server/store
+
+// The role that sign-in gives the publisher. Everyone else has 0.
+pub const publisher_rank = 1
+
+pub type Name = Text
+  where not it.is_blank() and it.char_count() <= 300, "must be 1 to 300 characters"
+
+// Someone who may work on books. They can't sign in while they have no token.
+pub data Person { name: Name, token_hash: Text? }
+pub data PersonIndexes { token: store.Index<Text> }
+
+pub PersonIndexes is store.Indexes<Text, Person> {
+  fn add_keys(edit self, _id: Text, person: Person) {
+    if person.token_hash is some(hash) { @token.add_unique(hash) }
+  }
+}
+
+pub type State {
+  pub people: store.Table<Text, Person, store.InMemory, PersonIndexes> = store.Table(),
+}
+
+pub State is store.Tables
+
+pub const database = saved_state.Database<State>.new()
+
+pub fn State.token_holder(self, hash: Str) -> Text? { @people.find(it => it.token, hash)?.0 }
+
+pub State is saved_state.Stored {
+  // A token may be revoked while a request that used it is waiting to write.
+  fn check_caller(self, user: saved_state.AppUser, _now: Moment) {
+    hash = user.key_hash else return
+    if @token_holder(hash) is none { fail error.new(401, code: "token_revoked") }
+  }
+
+  // This runs after every change, whichever route made it. If a rule is broken, nothing is saved.
+  fn rules(before: State, after: State, edit tx: Tx) {
+    State { people } = after  // A new table won't compile until it's listed here.
+
+    staffing_is_same = people.all_changes(before.people, (_, _, _) => false)
+    tx.guard_rule(
+      "only the publisher manages people",
+      tx.role >= publisher_rank or staffing_is_same,
+    )
+  }
+}
