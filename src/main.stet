@@ -8,12 +8,19 @@ import system
 import server/auth
 import server/config
 import server/http
+import server/private_rows
 import server/saved_state
+import ./access
+import ./books
 import ./people
 import ./state { database, publisher_rank }
 
+// A book's rows can only be read for the publisher, or for someone who has a seat in it.
+claim never uses private_rows.read_as except [access.viewer_for]
+
 fn add_routes(edit router: http.Router<Text>) {
   people.add_routes(edit router)
+  books.add_routes(edit router)
   router.health("/healthz", () => true)
 }
 

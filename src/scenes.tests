@@ -2,6 +2,7 @@
 import json
 import server/scenarios { TestClient, as_user }
 import ./main
+import ./state { Role }
 
 const publisher_token = "the-publishers-own-long-token"
 
@@ -18,4 +19,36 @@ pub data Worker { id: Text, client: TestClient }
 pub fn hire(name: Str) -> Worker {
   reply = publisher().post("/people", json.object().put("name", name).finish())
   Worker { id: reply.text_at("id"), client: as_user(name).with_login(reply) }
+}
+
+// A book, with a client for each of its roles.
+pub data TestBook {
+  path: Text,
+  author: TestClient,
+  proofreader: TestClient,
+  editor: TestClient,
+  typesetter: TestClient,
+}
+
+fn seat_in(path: Str, name: Str, role: Role) -> Worker {
+  worker = hire(name)
+  body = json.object().put("role", role.name).finish()
+  expect publisher().put("{path}/people/{worker.id}", body).status() == 204
+  worker
+}
+
+pub fn TestBook.seat(self, name: Str, role: Role) -> Worker { seat_in(@path, name, role) }
+
+// Its contract allows 2 lines free, and charges 1.50 for each of the rest.
+pub fn open_book(title: Str) -> TestBook {
+  contract = `{"free_lines":2,"price_per_line":1.50}`
+  reply = publisher().post("/books", "\{\"title\":{json.quote(title)},\"contract\":{contract}}")
+  path = "/books/{reply.text_at("id")}"
+  TestBook {
+    path,
+    author: seat_in(path, "{title}-author", :author).client,
+    proofreader: seat_in(path, "{title}-proofreader", :proofreader).client,
+    editor: seat_in(path, "{title}-editor", :editor).client,
+    typesetter: seat_in(path, "{title}-typesetter", :typesetter).client,
+  }
 }

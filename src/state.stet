@@ -1,7 +1,10 @@
 // The stored data, and the rules that every change to it has to follow.
 import error
+import json { Json }
+import server/private_rows { Private }
 import server/saved_state { Tx }
 import server/store
+import ./billing { Contract }
 
 // The role that sign-in gives the publisher. Everyone else has 0.
 pub const publisher_rank = 1
@@ -19,8 +22,28 @@ pub PersonIndexes is store.Indexes<Text, Person> {
   }
 }
 
+pub data Book { title: Name, contract: Contract }
+
+pub type Role = publisher | author | proofreader | editor | typesetter
+pub Role is Json
+
+// A seat is a person's role in one book. The publisher needs none.
+pub type SeatRole = Role
+  where it is not :publisher, "must be author, proofreader, editor or typesetter"
+
+pub data SeatIndexes { person: store.Index<Text> }
+
+pub SeatIndexes is store.Indexes<(Text, Text), SeatRole> {
+  fn add_keys(edit self, key: (Text, Text), _role: SeatRole) { @person.add(key.1) }
+}
+
+// The owner of each `Private` row is its book, and only access.stet and the rules can look inside.
 pub type State {
   pub people: store.Table<Text, Person, store.InMemory, PersonIndexes> = store.Table(),
+  pub books: store.Table<Text, Private<Book>> = store.Table(),
+
+  // By book and person.
+  pub seats: store.Table<(Text, Text), SeatRole, store.InMemory, SeatIndexes> = store.Table(),
 }
 
 pub State is store.Tables
@@ -28,6 +51,17 @@ pub State is store.Tables
 pub const database = saved_state.Database<State>.new()
 
 pub fn State.token_holder(self, hash: Str) -> Text? { @people.find(it => it.token, hash)?.0 }
+
+pub fn State.role_in(self, book: Str, person: Str, rank: Int) -> Role? {
+  claim if rank < publisher_rank { result == @seats.row((book, person)) }
+  claim if rank >= publisher_rank { result is none | some(:publisher) }
+
+  if rank >= publisher_rank {
+    return if @books.has(book) { :publisher } else { none }
+  }
+
+  try @seats.get((book, person))
+}
 
 pub State is saved_state.Stored {
   // A token may be revoked while a request that used it is waiting to write.
@@ -38,12 +72,16 @@ pub State is saved_state.Stored {
 
   // This runs after every change, whichever route made it. If a rule is broken, nothing is saved.
   fn rules(before: State, after: State, edit tx: Tx) {
-    State { people } = after  // A new table won't compile until it's listed here.
+    State { people, books, seats } = after  // A new table won't compile until it's listed here.
 
     staffing_is_same = people.all_changes(before.people, (_, _, _) => false)
+      and books.all_changes(before.books, (_, _, _) => false)
+      and seats.all_changes(before.seats, (_, _, _) => false)
     tx.guard_rule(
-      "only the publisher manages people",
+      "only the publisher manages people, books and seats",
       tx.role >= publisher_rank or staffing_is_same,
     )
+
+    tx.guard_rule("a contract never changes", books.all_old_rows(before.books, _ => false))
   }
 }

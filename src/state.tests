@@ -10,8 +10,32 @@ fn allows(before: State, user_id: Str, make_edit: fn(edit State)) -> Bool {
   tx.broken_rule is none
 }
 
-test "only the publisher manages people" {
-  user = each("publisher", "ed")
+fn book_at(price_per_line: billing.Price) -> Private<Book> {
+  Private("moby", Book { title: "Moby", contract: Contract { free_lines: 2, price_per_line } })
+}
+
+// The book "moby", where each person's id is the name of their role.
+fn staffed() -> State {
+  var state = State {}
+  state.books.put("moby", book_at(1.50))
+  for role in Role.all {
+    if role is not :publisher { state.seats.put(("moby", role.name), role) }
+  }
+
+  state
+}
+
+test "only the publisher manages people, books and seats" {
+  user = each(Role.all).name
   person = Person { name: "Ann", token_hash: none }
-  expect allows(State {}, user, state => state.people.put("ann", person)) == (user == "publisher")
+  expect allows(staffed(), user, state => state.people.put("ann", person)) == (user == "publisher")
+  expect allows(State {}, user, state => state.books.put("moby", book_at(1)))
+    == (user == "publisher")
+  expect allows(staffed(), user, state => state.seats.remove(("moby", "author")))
+    == (user == "publisher")
+}
+
+test "a contract never changes" {
+  expect not allows(staffed(), "publisher", state => state.books.put("moby", book_at(9)))
+  expect not allows(staffed(), "publisher", state => state.books.remove("moby"))
 }
