@@ -4,13 +4,15 @@
 import error
 import server/http { SignedIn }
 import server/private_rows { Reader }
+import server/saved_state { Tx }
 import ./billing { Contract }
-import ./state { Book, publisher_rank, Role, State }
+import ./state { Book, Line, Proof, publisher_rank, Role, State }
 
-pub type Action = see_money
+pub type Action = see_money | upload
 
 table may(role: Role, action: Action) -> Bool {
   :publisher or :author or :editor | :see_money => true
+  :editor or :typesetter           | :upload    => true
   _                                | _          => false
 }
 
@@ -28,6 +30,24 @@ pub fn viewer_for(state: State, caller: SignedIn<Text>, book: Str) -> Viewer {
   Viewer { reader: private_rows.read_as(book), role }
 }
 
+// The same, for whoever a change is made for. Use it inside a change, so that a proof of the rules
+// knows who that is.
+pub fn writer_for(state: State, tx: Tx, book: Str) -> Viewer {
+  claim succeeds == (state.role_in(book, tx.user_id, tx.role) is not none)
+  claim if succeeds {
+    result.reader.owner == book and state.role_in(book, tx.user_id, tx.role) == result.role
+  }
+
+  role = error.found(state.role_in(book, tx.user_id, tx.role))
+  Viewer { reader: private_rows.read_as(book), role }
+}
+
+pub fn Viewer.permit(self, action: Action) {
+  if not may(@role, action) {
+    fail error.forbidden("your role can't do that", code: "not_allowed")
+  }
+}
+
 pub fn Viewer.book(self) -> Str { @reader.owner }
 pub fn Viewer.role_in_book(self) -> Role { @role }
 
@@ -43,3 +63,16 @@ pub fn cover(state: State, viewer: Viewer) -> Cover {
 }
 
 pub fn sees_every_book(caller: SignedIn<Text>) -> Bool { caller.role >= publisher_rank }
+
+pub fn proof(state: State, viewer: Viewer, round: Int) -> Proof {
+  stored = error.found(state.proofs.get((viewer.book(), round)))
+  stored.read(viewer.reader) else panic("a book owns its proofs")
+}
+
+// Lends a proof's lines to `use`, since they're too many to copy for each request.
+pub fn read_lines<T: Owned>(state: State, viewer: Viewer, round: Int, use: fn([Line]) -> T) -> T {
+  error.found(state.texts.read((viewer.book(), round), stored => {
+    text = stored.read(viewer.reader) else panic("a book owns its proofs")
+    use(text.lines)
+  }))
+}

@@ -7,6 +7,7 @@ import ./scenes { open_book, publisher, with_server }
 // A customer is one book, with the people who work on it.
 fn set_up_book(name: Str) -> Customer {
   book = open_book(name)
+  _ = book.upload(["{name} line one", "{name} line two"])
   Customer {
     people: [book.editor, book.author, book.proofreader, book.typesetter],
     staff: [publisher()],

@@ -13,14 +13,16 @@ import server/saved_state
 import ./access
 import ./books
 import ./people
+import ./proofs
 import ./state { database, publisher_rank }
 
 // A book's rows can only be read for the publisher, or for someone who has a seat in it.
-claim never uses private_rows.read_as except [access.viewer_for]
+claim never uses private_rows.read_as except [access.viewer_for, access.writer_for]
 
 fn add_routes(edit router: http.Router<Text>) {
   people.add_routes(edit router)
   books.add_routes(edit router)
+  proofs.add_routes(edit router)
   router.health("/healthz", () => true)
 }
 

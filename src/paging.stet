@@ -14,3 +14,24 @@ pub Page<T: Json> is Json { writes_null = true }
 pub fn of<T: Owned>(take page: store.Page<T>) -> Page<T> {
   Page { items: page.items, next: page.next }
 }
+
+pub type ItemNumber = Int where it >= 1
+
+// For a list that never changes, whose items are numbered from 1.
+pub data WantedByNumber is http.Query { from: ItemNumber = 1, limit: PageSize = 100 }
+
+pub data NumberedPage<T> { items: List<T>, next: Int? }
+pub NumberedPage<T: Json> is Json { writes_null = true }
+
+pub fn by_number<T: Owned>(
+  count: Size,
+  wanted: WantedByNumber,
+  item: fn(Int) -> T,
+) -> NumberedPage<T> {
+  if wanted.from > count { return NumberedPage { items: [], next: none } }
+
+  last = min(count, wanted.from + wanted.limit - 1)
+  var items = List<T>()
+  for number in wanted.from..=last { items.push(item(number)) }
+  NumberedPage { items, next: if last < count { last + 1 } else { none } }
+}

@@ -52,3 +52,9 @@ pub fn open_book(title: Str) -> TestBook {
     typesetter: seat_in(path, "{title}-typesetter", :typesetter).client,
   }
 }
+
+// Uploads the next round's proof, and returns its path.
+pub fn TestBook.upload(self, lines: List<Text>) -> Text {
+  reply = @typesetter.post("{@path}/proofs", json.object().put("lines", lines).finish())
+  "{@path}/proofs/{reply.int_at("round")}"
+}

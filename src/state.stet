@@ -37,6 +37,16 @@ pub SeatIndexes is store.Indexes<(Text, Text), SeatRole> {
   fn add_keys(edit self, key: (Text, Text), _role: SeatRole) { @person.add(key.1) }
 }
 
+pub type Line = Text
+  where it.char_count() <= 1_000 and not it.has('\n') and not it.has('\r'),
+    "must be one line, of up to 1,000 characters"
+
+pub type Lines = List<Line> where 1 <= it.size <= 100_000, "must have 1 to 100,000 lines"
+
+// A proof's text is a row of its own, since it's large and is only written once.
+pub data Proof { line_count: Size, uploaded_at: Moment }
+pub data ProofText { lines: Lines }
+
 // The owner of each `Private` row is its book, and only access.stet and the rules can look inside.
 pub type State {
   pub people: store.Table<Text, Person, store.InMemory, PersonIndexes> = store.Table(),
@@ -44,6 +54,10 @@ pub type State {
 
   // By book and person.
   pub seats: store.Table<(Text, Text), SeatRole, store.InMemory, SeatIndexes> = store.Table(),
+
+  // By book and round.
+  pub proofs: store.Table<(Text, Int), Private<Proof>> = store.Table(),
+  pub texts: store.Table<(Text, Int), Private<ProofText>> = store.Table(),
 }
 
 pub State is store.Tables
@@ -63,6 +77,11 @@ pub fn State.role_in(self, book: Str, person: Str, rank: Int) -> Role? {
   try @seats.get((book, person))
 }
 
+// The rounds of a book's proofs, from first to last.
+pub fn State.rounds(self, book: Str) -> List<Int> {
+  @proofs.all().under(book).keys().map(key => key.1)
+}
+
 pub State is saved_state.Stored {
   // A token may be revoked while a request that used it is waiting to write.
   fn check_caller(self, user: saved_state.AppUser, _now: Moment) {
@@ -72,7 +91,8 @@ pub State is saved_state.Stored {
 
   // This runs after every change, whichever route made it. If a rule is broken, nothing is saved.
   fn rules(before: State, after: State, edit tx: Tx) {
-    State { people, books, seats } = after  // A new table won't compile until it's listed here.
+    // A new table won't compile until it's listed here.
+    State { people, books, seats, proofs, texts } = after
 
     staffing_is_same = people.all_changes(before.people, (_, _, _) => false)
       and books.all_changes(before.books, (_, _, _) => false)
@@ -83,5 +103,12 @@ pub State is saved_state.Stored {
     )
 
     tx.guard_rule("a contract never changes", books.all_old_rows(before.books, _ => false))
+    tx.guard_rule("a proof's text never changes", texts.all_old_rows(before.texts, _ => false))
+
+    uploaded_by_right = proofs.all_changes(before.proofs, ((book, _), _, _) => {
+      before.role_in(book, tx.user_id, tx.role) is some(:typesetter | :editor)
+    })
+
+    tx.guard_rule("only a book's typesetter or editor uploads a proof", uploaded_by_right)
   }
 }

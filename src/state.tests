@@ -39,3 +39,32 @@ test "a contract never changes" {
   expect not allows(staffed(), "publisher", state => state.books.put("moby", book_at(9)))
   expect not allows(staffed(), "publisher", state => state.books.remove("moby"))
 }
+
+fn put_text(edit state: State, line: Line) {
+  state.texts.put(("moby", 1), Private("moby", ProofText { lines: [line] }))
+}
+
+fn upload(edit state: State) {
+  state.proofs.put(("moby", 1), Private("moby", Proof {
+    line_count: 1,
+    uploaded_at: Moment.epoch(),
+  }))
+
+  put_text(edit state, "Call me Ishmael.")
+}
+
+// The book "moby", with its first proof.
+fn in_proof() -> State {
+  var state = staffed()
+  upload(edit state)
+  state
+}
+
+test "only a book's typesetter or editor uploads a proof" {
+  role = each(Role.all)
+  expect allows(staffed(), role.name, upload) == (role is :typesetter | :editor)
+}
+
+test "a proof's text never changes" {
+  expect not allows(in_proof(), each(Role.all).name, state => put_text(edit state, "Call me Ahab."))
+}

@@ -1,0 +1,67 @@
+// Each round of a book's proofs, as numbered lines.
+import error
+import json { Json }
+import server/http { Created, Reply, Request, Response, SignedIn }
+import server/private_rows { Private }
+import server/verbs { Verbs }
+import ./access
+import ./paging { NumberedPage, WantedByNumber }
+import ./state { database, Lines, Proof, ProofText }
+
+pub fn add_routes(edit router: http.Router<Text>) {
+  router.with(http.Options { max_body: 16 << 20, cpu: 5s }, group => {
+    group.write("POST /books/:book/proofs", upload)
+  })
+
+  router.read("GET /books/:book/proofs", list)
+  router.read("GET /books/:book/proofs/:round/lines", list_lines)
+}
+
+data NewProof is Json { lines: Lines }
+data ProofView is Json { round: Int, line_count: Int, uploaded_at: Moment }
+
+fn proof_view(round: Int, proof: Proof) -> ProofView {
+  ProofView { round, line_count: proof.line_count, uploaded_at: proof.uploaded_at }
+}
+
+fn upload(caller: SignedIn<Text>, request: Request, book: Str, new: NewProof) -> Response {
+  database.write(request, caller, (state, tx) => {
+    access.writer_for(state, tx, book).permit(:upload)
+    round = state.proofs.count_under(book) + 1
+    if round > 1 {
+      fail error.conflict("the last proof hasn't been released", code: "still_open")
+    }
+
+    proof = Proof { line_count: new.lines.size, uploaded_at: tx.now }
+    state.proofs.insert((book, round), Private(book, proof))
+    state.texts.insert((book, round), Private(book, ProofText { lines: new.lines }))
+    Created(proof_view(round, proof)).respond()
+  })
+}
+
+data ProofsView is Json { items: List<ProofView> }
+
+fn list(caller: SignedIn<Text>, request: Request, book: Str) -> ProofsView {
+  database.read(request, state => {
+    viewer = access.viewer_for(state, caller, book)
+    ProofsView {
+      items: state.rounds(book).map(round => proof_view(round, access.proof(state, viewer, round))),
+    }
+  })
+}
+
+data LineView is Json { line: Int, text: Text }
+
+fn list_lines(
+  caller: SignedIn<Text>,
+  request: Request,
+  book: Str,
+  round: Int,
+  wanted: WantedByNumber,
+) -> NumberedPage<LineView> {
+  database.read(request, state => {
+    access.read_lines(state, access.viewer_for(state, caller, book), round, lines => {
+      paging.by_number(lines.size, wanted, line => LineView { line, text: lines[line - 1] })
+    })
+  })
+}

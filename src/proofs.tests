@@ -1,0 +1,41 @@
+import server/scenarios
+import ./scenes { open_book, publisher, with_server }
+
+with scenarios
+
+test "a proof's lines are numbered from 1, and read a page at a time" {
+  with_server(() => {
+    book = open_book("moby")
+    proof = book.upload(["Call me", "", "Ishmael."])
+    expect book.author.get("{book.path}/proofs").int_at("items.0.line_count") == 3
+
+    first = book.proofreader.get("{proof}/lines?limit=2")
+    expect first.json_at("items") == `[{"line":1,"text":"Call me"},{"line":2,"text":""}]`
+    last = book.proofreader.get("{proof}/lines?limit=2&from={first.int_at("next")}")
+    expect last.body == `{"items":[{"line":3,"text":"Ishmael."}],"next":null}`
+    expect book.author.get("{proof}/lines?from={Int.max_value()}").int_at("items.size") == 0
+    expect book.author.get("{book.path}/proofs/2/lines").status() == 404
+  })
+}
+
+test "only a typesetter or an editor uploads a proof, and one at a time" {
+  with_server(() => {
+    book = open_book("moby")
+    (path, body) = ("{book.path}/proofs", `{"lines":["Call me"]}`)
+    for client in [book.author, book.proofreader, publisher()] {
+      expect client.post(path, body).status() == 403
+    }
+
+    expect book.editor.post(path, body).status() == 201
+    expect book.typesetter.post(path, body).text_at("error") == "still_open"
+  })
+}
+
+test "a proof needs a line, and a line can't hold a line break" {
+  with_server(() => {
+    book = open_book("moby")
+    for body in [`{"lines":[]}`, `{"lines":["a\nb"]}`, `{"lines":["a\r"]}`] {
+      expect book.typesetter.post("{book.path}/proofs", body).status() == 400
+    }
+  })
+}
