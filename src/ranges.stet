@@ -1,0 +1,70 @@
+// How a stretch of a proof's text is addressed, and when two stretches overlap.
+import json { Json }
+
+pub type LineNumber = Size where it >= 1
+
+// A place between two characters. `offset` is how many characters of the line come before it.
+pub data Position { line: LineNumber, offset: Size }
+
+pub fn Position.is_before(self, other: Position) -> Bool {
+  @line < other.line or (@line == other.line and @offset < other.offset)
+}
+
+// The text between two positions. Each line ends with a line break, which belongs to that line. An
+// empty range is a place to insert text.
+pub data Range { from: Position, to: Position } where not to.is_before(from)
+pub Range is Json
+
+// Whether the range has the character that follows `at`.
+spec fn Range.covers(self, at: Position) -> Bool { not at.is_before(@from) and at.is_before(@to) }
+
+// Whether the two can't both be applied. Ranges that only meet at their ends can.
+pub fn Range.overlaps(self, other: Range) -> Bool {
+  // No character can be given two replacements.
+  claim every at: Position {
+    if @covers(at) and other.covers(at) { result }
+  }
+
+  // Two insertions in one place are equal ranges, and nothing says which of them would go first.
+  self == other or (@from.is_before(other.to) and other.from.is_before(@to))
+}
+
+// Whether the range has one of the line's characters or its break, or inserts text in the line.
+pub spec fn Range.touches(self, line: Int) -> Bool {
+  line == @from.line or @from.line < line < @to.line or (line == @to.line and @to.offset > 0)
+}
+
+// A range that ends at the start of a line leaves that line alone.
+pub fn Range.last_line(self) -> Int {
+  claim every line: Int { @touches(line) == (@from.line <= line <= result) }
+
+  if @to.offset == 0 and @to.line > @from.line { @to.line - 1 } else { @to.line }
+}
+
+pub fn Range.fits(self, lines: [Text]) -> Bool {
+  ends_with_proof = @to.line == lines.size + 1 and @to.offset == 0
+  is_in(lines, @from) and (is_in(lines, @to) or ends_with_proof)
+}
+
+fn is_in(lines: [Text], at: Position) -> Bool {
+  lines.get(at.line - 1) is some(text) and at.offset <= text.char_count()
+}
+
+// The text in the range, up to `limit` characters of it.
+pub fn Range.excerpt(self, lines: [Text], limit: Size) -> Text {
+  require @fits(lines)
+
+  var excerpt = "", room = limit
+  for line in @from.line..=@last_line() {
+    chars = lines[line - 1].char_list() + ['\n']
+    start = if line == @from.line { @from.offset } else { 0 }
+    end = if line == @to.line { @to.offset } else { chars.size }
+    for char in chars[start..end] {
+      if room == 0 { return excerpt }
+      excerpt.push_char(char)
+      room -= 1
+    }
+  }
+
+  excerpt
+}
