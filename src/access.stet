@@ -6,18 +6,22 @@ import server/http { SignedIn }
 import server/private_rows { Reader }
 import server/saved_state { Tx }
 import ./billing { Contract }
+import ./markup { Mark }
 import ./state { Book, Line, Proof, publisher_rank, Role, State }
 
-pub type Action = see_money | upload
+pub type Action = see_money | see_marks | upload | mark | alter
 
 table may(role: Role, action: Action) -> Bool {
-  :publisher or :author or :editor | :see_money => true
-  :editor or :typesetter           | :upload    => true
-  _                                | _          => false
+  :publisher or :author or :editor | :see_money                 => true
+  :publisher or :author or :proofreader or :editor | :see_marks => true
+  :editor or :typesetter           | :upload                    => true
+  :author or :proofreader          | :mark                      => true
+  :author                          | :alter                     => true
+  _                                | _                          => false
 }
 
 // Who is asking, and about which book.
-pub check Viewer { reader: Reader, role: Role }
+pub check Viewer { reader: Reader, id: Text, role: Role }
 
 // A book that the caller doesn't work on gets 404, as if it didn't exist.
 pub fn viewer_for(state: State, caller: SignedIn<Text>, book: Str) -> Viewer {
@@ -27,7 +31,7 @@ pub fn viewer_for(state: State, caller: SignedIn<Text>, book: Str) -> Viewer {
   }
 
   role = error.found(state.role_in(book, caller.id, caller.role))
-  Viewer { reader: private_rows.read_as(book), role }
+  Viewer { reader: private_rows.read_as(book), id: caller.id, role }
 }
 
 // The same, for whoever a change is made for. Use it inside a change, so that a proof of the rules
@@ -39,7 +43,7 @@ pub fn writer_for(state: State, tx: Tx, book: Str) -> Viewer {
   }
 
   role = error.found(state.role_in(book, tx.user_id, tx.role))
-  Viewer { reader: private_rows.read_as(book), role }
+  Viewer { reader: private_rows.read_as(book), id: tx.user_id, role }
 }
 
 pub fn Viewer.permit(self, action: Action) {
@@ -75,4 +79,21 @@ pub fn read_lines<T: Owned>(state: State, viewer: Viewer, round: Int, use: fn([L
     text = stored.read(viewer.reader) else panic("a book owns its proofs")
     use(text.lines)
   }))
+}
+
+pub fn mark(state: State, viewer: Viewer, round: Int, id: Str) -> Mark {
+  claim if succeeds { viewer.role is not :typesetter }
+
+  viewer.permit(:see_marks)
+  stored = error.found(state.marks.get((viewer.book(), round, id)))
+  stored.read(viewer.reader) else panic("a book owns its marks")
+}
+
+pub fn own_mark(state: State, viewer: Viewer, round: Int, id: Str) -> Mark {
+  found = mark(state, viewer, round, id)
+  if found.proposal.maker != viewer.id {
+    fail error.forbidden("that isn't your mark", code: "not_yours")
+  }
+
+  found
 }

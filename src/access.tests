@@ -2,12 +2,14 @@
 import server/access_test { Customer }
 import server/request_search
 import server/scenarios
-import ./scenes { open_book, publisher, with_server }
+import ./scenes { add_mark, open_book, publisher, span, with_server }
 
 // A customer is one book, with the people who work on it.
 fn set_up_book(name: Str) -> Customer {
   book = open_book(name)
-  _ = book.upload(["{name} line one", "{name} line two"])
+  proof = book.upload(["{name} line one", "{name} line two"])
+  _ = add_mark(book.author, proof, :alteration, span(1, 0, 1, 4), "{name} altered")
+  _ = add_mark(book.proofreader, proof, :fix, span(2, 0, 2, 4), "{name} fixed")
   Customer {
     people: [book.editor, book.author, book.proofreader, book.typesetter],
     staff: [publisher()],

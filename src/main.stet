@@ -12,17 +12,23 @@ import server/private_rows
 import server/saved_state
 import ./access
 import ./books
+import ./marks
 import ./people
 import ./proofs
 import ./state { database, publisher_rank }
 
 // A book's rows can only be read for the publisher, or for someone who has a seat in it.
-claim never uses private_rows.read_as except [access.viewer_for, access.writer_for]
+claim never uses private_rows.read_as except [
+  access.viewer_for,
+  access.writer_for,
+  state.State.rules,
+]
 
 fn add_routes(edit router: http.Router<Text>) {
   people.add_routes(edit router)
   books.add_routes(edit router)
   proofs.add_routes(edit router)
+  marks.add_routes(edit router)
   router.health("/healthz", () => true)
 }
 
@@ -43,7 +49,7 @@ pub fn main() {
   host = settings.host("HOST") else "127.0.0.1"
   port = settings.port("PORT") else 8080
   publisher = config.token_from_env("PUBLISHER_TOKEN", "publisher")
-  http_config = http.Config { max_body: 65_536, staff_role: publisher_rank }
+  http_config = http.Config { max_body: 128 << 10, staff_role: publisher_rank }
 
   // Check the settings first, since opening the data may upgrade it, and that can't be undone.
   http_config.validate(host)

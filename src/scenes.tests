@@ -2,6 +2,7 @@
 import json
 import server/scenarios { TestClient, as_user }
 import ./main
+import ./markup { Kind }
 import ./state { Role }
 
 const publisher_token = "the-publishers-own-long-token"
@@ -57,4 +58,27 @@ pub fn open_book(title: Str) -> TestBook {
 pub fn TestBook.upload(self, lines: List<Text>) -> Text {
   reply = @typesetter.post("{@path}/proofs", json.object().put("lines", lines).finish())
   "{@path}/proofs/{reply.int_at("round")}"
+}
+
+// A range as a client would send it, which needn't be valid.
+pub data Span is json.Json { from: Place, to: Place }
+pub data Place { line: Int, offset: Int }
+
+pub fn span(from_line: Int, from: Int, to_line: Int, to: Int) -> Span {
+  Span { from: Place { line: from_line, offset: from }, to: Place { line: to_line, offset: to } }
+}
+
+pub fn mark_body(kind: Kind, range: Span, replacement: Str = "new") -> Text {
+  json.object().put("kind", kind).put("range", range).put("replacement", replacement).finish()
+}
+
+// Marks the proof, and returns the mark's path.
+pub fn add_mark(
+  maker: TestClient,
+  proof: Str,
+  kind: Kind,
+  range: Span,
+  replacement: Str = "new",
+) -> Text {
+  "{proof}/marks/{maker.post("{proof}/marks", mark_body(kind, range, replacement)).text_at("id")}"
 }

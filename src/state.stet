@@ -1,13 +1,16 @@
 // The stored data, and the rules that every change to it has to follow.
 import error
 import json { Json }
-import server/private_rows { Private }
+import server/private_rows { Private, Reader }
 import server/saved_state { Tx }
 import server/store
 import ./billing { Contract }
+import ./markup { Mark }
 
 // The role that sign-in gives the publisher. Everyone else has 0.
 pub const publisher_rank = 1
+
+const max_marks_per_proof = 20_000
 
 pub type Name = Text
   where not it.is_blank() and it.char_count() <= 300, "must be 1 to 300 characters"
@@ -58,6 +61,9 @@ pub type State {
   // By book and round.
   pub proofs: store.Table<(Text, Int), Private<Proof>> = store.Table(),
   pub texts: store.Table<(Text, Int), Private<ProofText>> = store.Table(),
+
+  // By book, round and id.
+  pub marks: store.Table<(Text, Int, Text), Private<Mark>> = store.Table(),
 }
 
 pub State is store.Tables
@@ -92,7 +98,7 @@ pub State is saved_state.Stored {
   // This runs after every change, whichever route made it. If a rule is broken, nothing is saved.
   fn rules(before: State, after: State, edit tx: Tx) {
     // A new table won't compile until it's listed here.
-    State { people, books, seats, proofs, texts } = after
+    State { people, books, seats, proofs, texts, marks } = after
 
     staffing_is_same = people.all_changes(before.people, (_, _, _) => false)
       and books.all_changes(before.books, (_, _, _) => false)
@@ -110,5 +116,40 @@ pub State is saved_state.Stored {
     })
 
     tx.guard_rule("only a book's typesetter or editor uploads a proof", uploaded_by_right)
+
+    marked_by_right = marks.all_changes(before.marks, ((book, _, _), old_row, new_row) => {
+      reader = private_rows.read_as(book)
+      role = before.role_in(book, tx.user_id, tx.role)
+      may_change_mark(tx.user_id, role, opened(old_row, reader), opened(new_row, reader))
+    })
+
+    tx.guard_rule("each role changes only its own part of a mark", marked_by_right)
+
+    // A request may break this one, so it has a message, which is sent with a 409.
+    within_quota = marks.all_changes(before.marks, ((book, round, _), _, _) => {
+      marks.count_under((book, round)) <= max_marks_per_proof
+    })
+
+    tx.guard_rule(
+      "a proof has at most 20,000 marks",
+      within_quota,
+      message: "This proof has too many marks.",
+    )
+  }
+}
+
+fn opened<T: Copy + Owned>(row: Private<T>?, reader: Reader) -> T? {
+  stored = try row
+  stored.read(reader) else panic("a book owns the rows under its id")
+}
+
+// Whether this person may add, edit or remove a mark. None stands for a mark that isn't there.
+fn may_change_mark(person: Str, role: Role?, before: Mark?, after: Mark?) -> Bool {
+  match (before, after) {
+    (none, some(mark)) => role is some(:author | :proofreader)
+      and mark.proposal.maker == person
+      and mark.proposal.is_by_author == (role == :author)
+    (some(mark), none) => mark.proposal.maker == person
+    else => before == after
   }
 }

@@ -1,5 +1,6 @@
 // These tests break each rule in `State.rules` on purpose. The routes never do, so nothing else
 // would notice if a rule were weakened or removed.
+import ./ranges
 
 // Returns whether the rules let `user_id` make this edit to `before`.
 fn allows(before: State, user_id: Str, make_edit: fn(edit State)) -> Bool {
@@ -67,4 +68,67 @@ test "only a book's typesetter or editor uploads a proof" {
 
 test "a proof's text never changes" {
   expect not allows(in_proof(), each(Role.all).name, state => put_text(edit state, "Call me Ahab."))
+}
+
+fn new_mark(maker: Role, id: Str = "m1") -> Mark {
+  range = ranges.Range {
+    from: ranges.Position { line: 1, offset: 0 },
+    to: ranges.Position { line: 1, offset: 4 },
+  }
+
+  proposal = markup.Proposal {
+    maker: maker.name,
+    is_by_author: maker is :author,
+    range,
+    replacement: "Name",
+    note: "",
+    marked_as: :fix,
+  }
+
+  Mark { id, proposal: Frozen.of(proposal), kind: :fix }
+}
+
+fn put_mark(edit state: State, mark: Mark) {
+  state.marks.put(("moby", 1, mark.id), Private("moby", mark))
+}
+
+// The first proof of "moby", with a mark that its author made.
+fn marked() -> State {
+  var state = in_proof()
+  put_mark(edit state, new_mark(:author))
+  state
+}
+
+test "only authors and proofreaders add marks, each in their own name" {
+  (role, maker) = (each(Role.all), each(Role.all))
+  is_allowed = allows(in_proof(), role.name, state => put_mark(edit state, new_mark(maker)))
+  expect is_allowed == (role == maker and role is :author | :proofreader)
+}
+
+test "a proofreader's mark can't pass for the author's" {
+  var mark = new_mark(:proofreader)
+  mark.proposal.edit_value(proposal => proposal.is_by_author = true)
+  expect not allows(in_proof(), "proofreader", state => put_mark(edit state, mark))
+}
+
+test "only its maker removes a mark, and nobody rewords it" {
+  role = each(Role.all)
+  expect allows(marked(), role.name, state => state.marks.remove(("moby", 1, "m1")))
+    == (role is :author)
+
+  var mark = new_mark(:author)
+  mark.proposal.edit_value(proposal => proposal.replacement = "Dub")
+  expect not allows(marked(), role.name, state => put_mark(edit state, mark))
+}
+
+test "a proof has at most 20,000 marks" {
+  var nearly_full = in_proof()
+  for i in 1..20_000 { put_mark(edit nearly_full, new_mark(:author, "{i}")) }
+  for count in [1, 2] {
+    is_allowed = allows(nearly_full, "author", state => {
+      for i in 0..count { put_mark(edit state, new_mark(:author, "new {i}")) }
+    })
+
+    expect is_allowed == (count == 1)
+  }
 }

@@ -1,0 +1,108 @@
+// Authors and proofreaders mark corrections on a proof.
+import error
+import json { Json }
+import server/http { Created, Reply, Request, Response, SignedIn }
+import server/private_rows { Private }
+import server/verbs { Verbs }
+import ./access { Viewer }
+import ./markup { Kind, Mark, Note, Proposal, Replacement }
+import ./paging { Page, Wanted }
+import ./ranges { Range }
+import ./state { database, State }
+
+pub fn add_routes(edit router: http.Router<Text>) {
+  router.write("POST /books/:book/proofs/:round/marks", add)
+  router.read("GET /books/:book/proofs/:round/marks", list)
+  router.read("GET /books/:book/proofs/:round/marks/:id", show)
+  router.write("DELETE /books/:book/proofs/:round/marks/:id", withdraw)
+}
+
+const excerpt_chars = 200
+
+pub fn excerpt(state: State, viewer: Viewer, round: Int, range: Range) -> Text {
+  access.read_lines(state, viewer, round, lines => range.excerpt(lines, excerpt_chars))
+}
+
+pub data MarkView {
+  id: Text,
+  maker: Text,
+  range: Range,
+  excerpt: Text,
+  replacement: Text,
+  note: Text,
+  marked_as: Kind,
+  kind: Kind,
+}
+
+pub MarkView is Json
+
+pub fn view(state: State, viewer: Viewer, round: Int, mark: Mark) -> MarkView {
+  MarkView {
+    id: mark.id,
+    maker: mark.proposal.maker,
+    range: mark.range(),
+    excerpt: excerpt(state, viewer, round, mark.range()),
+    replacement: mark.proposal.replacement,
+    note: mark.proposal.note,
+    marked_as: mark.proposal.marked_as,
+    kind: mark.kind,
+  }
+}
+
+data NewMark is Json { range: Range, replacement: Replacement, kind: Kind, note: Note = "" }
+
+fn add(caller: SignedIn<Text>, request: Request, book: Str, round: Int, new: NewMark) -> Response {
+  database.write(request, caller, (state, tx) => {
+    viewer = access.writer_for(state, tx, book)
+    viewer.permit(if new.kind is :alteration { :alter } else { :mark })
+    if not access.read_lines(state, viewer, round, lines => new.range.fits(lines)) {
+      fail error.bad_request("the range isn't within the proof's text", code: "outside_proof")
+    }
+
+    proposal = Proposal {
+      maker: tx.user_id,
+      is_by_author: viewer.role_in_book() is :author,
+      range: new.range,
+      replacement: new.replacement,
+      note: new.note,
+      marked_as: new.kind,
+    }
+
+    mark = Mark { id: tx.new_id(), proposal: Frozen.of(proposal), kind: new.kind }
+    state.marks.insert((book, round, mark.id), Private(book, mark))
+    Created(view(state, viewer, round, mark)).respond()
+  })
+}
+
+fn list(
+  caller: SignedIn<Text>,
+  request: Request,
+  book: Str,
+  round: Int,
+  wanted: Wanted,
+) -> Page<MarkView> {
+  database.read(request, state => {
+    viewer = access.viewer_for(state, caller, book)
+    viewer.permit(:see_marks)
+    _ = access.proof(state, viewer, round)
+    rows = state.marks.all().under((book, round))
+    paging.of(rows.page(wanted.from, wanted.limit, ((_, _, id), _) => {
+      view(state, viewer, round, access.mark(state, viewer, round, id))
+    }))
+  })
+}
+
+fn show(caller: SignedIn<Text>, request: Request, book: Str, round: Int, id: Str) -> MarkView {
+  database.read(request, state => {
+    viewer = access.viewer_for(state, caller, book)
+    view(state, viewer, round, access.mark(state, viewer, round, id))
+  })
+}
+
+fn withdraw(caller: SignedIn<Text>, request: Request, book: Str, round: Int, id: Str) -> Response {
+  database.write(request, caller, (state, tx) => {
+    _ = access.own_mark(state, access.writer_for(state, tx, book), round, id)
+    state.marks.remove((book, round, id))
+    http.empty(204)
+  })
+}
