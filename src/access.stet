@@ -6,10 +6,10 @@ import server/http { SignedIn }
 import server/private_rows { Reader }
 import server/saved_state { Tx }
 import ./billing { Contract }
-import ./markup { Mark }
+import ./markup { Mark, Markup }
 import ./state { Book, Line, Proof, publisher_rank, Role, State }
 
-pub type Action = see_money | see_marks | upload | mark | alter
+pub type Action = see_money | see_marks | upload | mark | alter | rule
 
 table may(role: Role, action: Action) -> Bool {
   :publisher or :author or :editor | :see_money                 => true
@@ -17,6 +17,7 @@ table may(role: Role, action: Action) -> Bool {
   :editor or :typesetter           | :upload                    => true
   :author or :proofreader          | :mark                      => true
   :author                          | :alter                     => true
+  :editor                          | :rule                      => true
   _                                | _                          => false
 }
 
@@ -96,4 +97,11 @@ pub fn own_mark(state: State, viewer: Viewer, round: Int, id: Str) -> Mark {
   }
 
   found
+}
+
+pub fn markup(state: State, viewer: Viewer, round: Int) -> Markup {
+  claim if succeeds { viewer.role is not :typesetter }
+
+  viewer.permit(:see_marks)
+  error.found(state.markup(viewer.reader, round))
 }

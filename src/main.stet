@@ -15,6 +15,7 @@ import ./books
 import ./marks
 import ./people
 import ./proofs
+import ./rulings
 import ./state { database, publisher_rank }
 
 // A book's rows can only be read for the publisher, or for someone who has a seat in it.
@@ -29,6 +30,7 @@ fn add_routes(edit router: http.Router<Text>) {
   books.add_routes(edit router)
   proofs.add_routes(edit router)
   marks.add_routes(edit router)
+  rulings.add_routes(edit router)
   router.health("/healthz", () => true)
 }
 

@@ -5,7 +5,7 @@ import server/http { Created, Reply, Request, Response, SignedIn }
 import server/private_rows { Private }
 import server/verbs { Verbs }
 import ./access { Viewer }
-import ./markup { Kind, Mark, Note, Proposal, Replacement }
+import ./markup { Kind, Mark, Note, Proposal, Replacement, Ruling, Status }
 import ./paging { Page, Wanted }
 import ./ranges { Range }
 import ./state { database, State }
@@ -32,6 +32,8 @@ pub data MarkView {
   note: Text,
   marked_as: Kind,
   kind: Kind,
+  status: Status,
+  ruling: Ruling?,
 }
 
 pub MarkView is Json
@@ -46,6 +48,8 @@ pub fn view(state: State, viewer: Viewer, round: Int, mark: Mark) -> MarkView {
     note: mark.proposal.note,
     marked_as: mark.proposal.marked_as,
     kind: mark.kind,
+    status: markup.status(mark.ruling?.verdict),
+    ruling: mark.ruling,
   }
 }
 
@@ -101,7 +105,11 @@ fn show(caller: SignedIn<Text>, request: Request, book: Str, round: Int, id: Str
 
 fn withdraw(caller: SignedIn<Text>, request: Request, book: Str, round: Int, id: Str) -> Response {
   database.write(request, caller, (state, tx) => {
-    _ = access.own_mark(state, access.writer_for(state, tx, book), round, id)
+    mark = access.own_mark(state, access.writer_for(state, tx, book), round, id)
+    if mark.ruling is not none {
+      fail error.conflict("an editor has ruled on it", code: "ruled_on")
+    }
+
     state.marks.remove((book, round, id))
     http.empty(204)
   })

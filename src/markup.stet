@@ -1,4 +1,4 @@
-// The marks on a proof.
+// The marks on a proof, and which of them overlap.
 import json { Json }
 import ./ranges { Range }
 
@@ -19,8 +19,67 @@ pub data Proposal {
   marked_as: Kind,
 }
 
+pub type Verdict = approved | rejected
+pub Verdict is Json
+
+pub data Ruling { verdict: Verdict, editor: Text, note: Note }
+pub Ruling is Json
+
 // The proposal is frozen so that a list of all of a proof's marks needn't copy their text.
-pub data Mark { id: Text, proposal: Frozen<Proposal>, kind: Kind }
+pub data Mark { id: Text, proposal: Frozen<Proposal>, kind: Kind, ruling: Ruling? = none }
   where kind is :fix or proposal.is_by_author
 
 pub fn Mark.range(self) -> Range { @proposal.range }
+
+// A mark stands unless an editor has rejected it.
+pub fn Mark.stands(self) -> Bool { @ruling?.verdict != :rejected }
+
+pub type Status = pending | approved | rejected
+pub Status is Json
+
+pub table status(verdict: Verdict?) -> Status {
+  some(:approved) => :approved
+  some(:rejected) => :rejected
+  none            => :pending
+}
+
+// All of one proof's marks.
+pub data Markup { marks: List<Mark> }
+
+pub fn Markup.has_approved_rival(self, mark: Mark) -> Bool {
+  @marks.any(other => {
+    other.id != mark.id
+      and other.ruling?.verdict == :approved
+      and other.range().overlaps(mark.range())
+  })
+}
+
+// The marks that stand, in the order of the text. An insertion goes before a range that starts
+// where it is.
+fn Markup.in_reading_order(self) -> List<Mark> {
+  @marks.filter(mark => mark.stands()).sorted_by(mark => {
+    Range { from, to } = mark.range()
+    (from.line, from.offset, to.line, to.offset)
+  })
+}
+
+// The ids of marks that overlap each other, directly or through others, and the text that they
+// span.
+pub data Overlap { range: Range, marks: List<Text> }
+pub Overlap is Json
+
+// What the editors still have to settle, in the order of the text.
+pub fn Markup.overlaps(self) -> List<Overlap> {
+  var groups = List<Overlap>()
+  for mark in @in_reading_order() {
+    range = mark.range()
+    if edit groups.last() is some(group) and group.range.overlaps(range) {
+      group.marks.push(mark.id)
+      if group.range.to.is_before(range.to) { group.range.to = range.to }
+    } else {
+      groups.push(Overlap { range, marks: [mark.id] })
+    }
+  }
+
+  groups.filter(group => group.marks.size > 1)
+}

@@ -1,6 +1,6 @@
 // Helpers for the tests that run the real server, on a simulated network, disk and clock.
 import json
-import server/scenarios { TestClient, as_user }
+import server/scenarios { Reply, TestClient, as_user }
 import ./main
 import ./markup { Kind }
 import ./state { Role }
@@ -81,4 +81,12 @@ pub fn add_mark(
   replacement: Str = "new",
 ) -> Text {
   "{proof}/marks/{maker.post("{proof}/marks", mark_body(kind, range, replacement)).text_at("id")}"
+}
+
+pub fn approve(editor: TestClient, mark: Str) -> Reply {
+  editor.put("{mark}/ruling", `{"verdict":"approved"}`)
+}
+
+pub fn reject(editor: TestClient, mark: Str) -> Reply {
+  editor.put("{mark}/ruling", `{"verdict":"rejected"}`)
 }

@@ -5,7 +5,7 @@ import server/private_rows { Private, Reader }
 import server/saved_state { Tx }
 import server/store
 import ./billing { Contract }
-import ./markup { Mark }
+import ./markup { Mark, Markup }
 
 // The role that sign-in gives the publisher. Everyone else has 0.
 pub const publisher_rank = 1
@@ -88,6 +88,13 @@ pub fn State.rounds(self, book: Str) -> List<Int> {
   @proofs.all().under(book).keys().map(key => key.1)
 }
 
+// All of the marks on one proof of the reader's book, or none if it has no such round.
+pub fn State.markup(self, reader: Reader, round: Int) -> Markup? {
+  if not @proofs.has((reader.owner, round)) { return none }
+  rows = @marks.all().under((reader.owner, round)).values()
+  Markup { marks: rows.map(row => row.read(reader) else panic("a book owns its marks")) }
+}
+
 pub State is saved_state.Stored {
   // A token may be revoked while a request that used it is waiting to write.
   fn check_caller(self, user: saved_state.AppUser, _now: Moment) {
@@ -149,7 +156,9 @@ fn may_change_mark(person: Str, role: Role?, before: Mark?, after: Mark?) -> Boo
     (none, some(mark)) => role is some(:author | :proofreader)
       and mark.proposal.maker == person
       and mark.proposal.is_by_author == (role == :author)
-    (some(mark), none) => mark.proposal.maker == person
-    else => before == after
+      and mark.ruling is none
+    (some(mark), none) => mark.proposal.maker == person and mark.ruling is none
+    (some(was), some(now)) => role == :editor and now.proposal == was.proposal
+    (none, none) => true
   }
 }

@@ -132,3 +132,18 @@ test "a proof has at most 20,000 marks" {
     expect is_allowed == (count == 1)
   }
 }
+
+fn ruled(verdict: markup.Verdict, id: Str = "m1") -> Mark {
+  Mark { ..new_mark(:author, id), ruling: markup.Ruling { verdict, editor: "editor", note: "" } }
+}
+
+test "only an editor rules on a mark, and then its maker can't remove it" {
+  role = each(Role.all)
+  expect allows(marked(), role.name, state => put_mark(edit state, ruled(:approved)))
+    == (role is :editor)
+  expect not allows(in_proof(), role.name, state => put_mark(edit state, ruled(:approved)))
+
+  var before = in_proof()
+  put_mark(edit before, ruled(:approved))
+  expect not allows(before, role.name, state => state.marks.remove(("moby", 1, "m1")))
+}
