@@ -105,3 +105,18 @@ pub fn markup(state: State, viewer: Viewer, round: Int) -> Markup {
   viewer.permit(:see_marks)
   error.found(state.markup(viewer.reader, round))
 }
+
+// A proof that's still taking marks and rulings.
+pub fn open_proof(state: State, viewer: Viewer, round: Int) -> Proof {
+  found = proof(state, viewer, round)
+  if found.is_released() {
+    fail error.conflict("this proof has been released", code: "released")
+  }
+
+  found
+}
+
+// The only marks that a typesetter may see. It's none until the proof is released.
+pub fn corrections(state: State, viewer: Viewer, round: Int) -> List<Mark>? {
+  error.found(state.markup(viewer.reader, round)).corrections()
+}

@@ -2,14 +2,18 @@
 import server/access_test { Customer }
 import server/request_search
 import server/scenarios
-import ./scenes { add_mark, open_book, publisher, span, with_server }
+import ./scenes { add_mark, open_book, publisher, release, span, with_server }
 
 // A customer is one book, with the people who work on it.
 fn set_up_book(name: Str) -> Customer {
   book = open_book(name)
+  first = book.upload(["{name} first proof"])
+  _ = add_mark(book.author, first, :alteration, span(1, 0, 1, 4), "{name} collected")
+  _ = release(book.editor, first)
+
   proof = book.upload(["{name} line one", "{name} line two"])
   _ = add_mark(book.author, proof, :alteration, span(1, 0, 1, 4), "{name} altered")
-  _ = add_mark(book.proofreader, proof, :fix, span(2, 0, 2, 4), "{name} fixed")
+  _ = add_mark(book.proofreader, proof, :fix, span(1, 2, 2, 4), "{name} fixed")
   Customer {
     people: [book.editor, book.author, book.proofreader, book.typesetter],
     staff: [publisher()],

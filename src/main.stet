@@ -15,6 +15,7 @@ import ./books
 import ./marks
 import ./people
 import ./proofs
+import ./releases
 import ./rulings
 import ./state { database, publisher_rank }
 
@@ -31,6 +32,7 @@ fn add_routes(edit router: http.Router<Text>) {
   proofs.add_routes(edit router)
   marks.add_routes(edit router)
   rulings.add_routes(edit router)
+  releases.add_routes(edit router)
   router.health("/healthz", () => true)
 }
 

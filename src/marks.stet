@@ -48,7 +48,7 @@ pub fn view(state: State, viewer: Viewer, round: Int, mark: Mark) -> MarkView {
     note: mark.proposal.note,
     marked_as: mark.proposal.marked_as,
     kind: mark.kind,
-    status: markup.status(mark.ruling?.verdict),
+    status: markup.status(mark.ruling?.verdict, access.proof(state, viewer, round).is_released()),
     ruling: mark.ruling,
   }
 }
@@ -59,6 +59,7 @@ fn add(caller: SignedIn<Text>, request: Request, book: Str, round: Int, new: New
   database.write(request, caller, (state, tx) => {
     viewer = access.writer_for(state, tx, book)
     viewer.permit(if new.kind is :alteration { :alter } else { :mark })
+    _ = access.open_proof(state, viewer, round)
     if not access.read_lines(state, viewer, round, lines => new.range.fits(lines)) {
       fail error.bad_request("the range isn't within the proof's text", code: "outside_proof")
     }
@@ -105,7 +106,9 @@ fn show(caller: SignedIn<Text>, request: Request, book: Str, round: Int, id: Str
 
 fn withdraw(caller: SignedIn<Text>, request: Request, book: Str, round: Int, id: Str) -> Response {
   database.write(request, caller, (state, tx) => {
-    mark = access.own_mark(state, access.writer_for(state, tx, book), round, id)
+    viewer = access.writer_for(state, tx, book)
+    mark = access.own_mark(state, viewer, round, id)
+    _ = access.open_proof(state, viewer, round)
     if mark.ruling is not none {
       fail error.conflict("an editor has ruled on it", code: "ruled_on")
     }

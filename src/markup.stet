@@ -1,4 +1,4 @@
-// The marks on a proof, and which of them overlap.
+// The marks on a proof, which of them overlap, and which go to the typesetter.
 import json { Json }
 import ./ranges { Range }
 
@@ -37,14 +37,16 @@ pub fn Mark.stands(self) -> Bool { @ruling?.verdict != :rejected }
 pub type Status = pending | approved | rejected
 pub Status is Json
 
-pub table status(verdict: Verdict?) -> Status {
-  some(:approved) => :approved
-  some(:rejected) => :rejected
-  none            => :pending
+// Releasing a proof approves each mark that no editor has ruled on.
+pub table status(verdict: Verdict?, is_released: Bool) -> Status {
+  some(:approved) | _     => :approved
+  some(:rejected) | _     => :rejected
+  none            | true  => :approved
+  none            | false => :pending
 }
 
 // All of one proof's marks.
-pub data Markup { marks: List<Mark> }
+pub data Markup { marks: List<Mark>, is_released: Bool }
 
 pub fn Markup.has_approved_rival(self, mark: Mark) -> Bool {
   @marks.any(other => {
@@ -82,4 +84,19 @@ pub fn Markup.overlaps(self) -> List<Overlap> {
   }
 
   groups.filter(group => group.marks.size > 1)
+}
+
+// Whether the proof is fit to release, because no two marks that stand overlap.
+pub fn Markup.is_settled(self) -> Bool {
+  ordered = @in_reading_order()
+  for i in 1..ordered.size {
+    if ordered[i - 1].range().overlaps(ordered[i].range()) { return false }
+  }
+
+  true
+}
+
+// What the typesetter collects, in the order of the text. There's nothing until the release.
+pub fn Markup.corrections(self) -> List<Mark>? {
+  if @is_released { @in_reading_order() } else { none }
 }

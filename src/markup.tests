@@ -26,7 +26,7 @@ pub fn drawn(sketches: [Sketch]) -> List<Mark> {
 
 test "the groups are just the marks that overlap, with their rivals" (sketches: List<Sketch>) {
   marks = drawn(sketches)
-  groups = Markup { marks }.overlaps()
+  groups = Markup { marks, is_released: false }.overlaps()
   for mark in marks {
     rivals = marks.filter(
       other => other.id != mark.id and other.stands() and other.range().overlaps(mark.range())
@@ -35,4 +35,9 @@ test "the groups are just the marks that overlap, with their rivals" (sketches: 
     expect homes.size == if mark.stands() and not rivals.is_empty() { 1 } else { 0 }
     expect homes.all(home => rivals.all(rival => home.marks.has(rival.id)))
   }
+}
+
+test "a proof is settled just when no overlap is listed" (sketches: List<Sketch>) {
+  markup = Markup { marks: drawn(sketches), is_released: false }
+  expect markup.is_settled() == markup.overlaps().is_empty()
 }

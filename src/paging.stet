@@ -23,10 +23,10 @@ pub data WantedByNumber is http.Query { from: ItemNumber = 1, limit: PageSize = 
 pub data NumberedPage<T> { items: List<T>, next: Int? }
 pub NumberedPage<T: Json> is Json { writes_null = true }
 
-pub fn by_number<T: Owned>(
+pub fn by_number<T: Owned, E>(
   count: Size,
   wanted: WantedByNumber,
-  item: fn(Int) -> T,
+  item: fn(Int) -> T fails E,
 ) -> NumberedPage<T> {
   if wanted.from > count { return NumberedPage { items: [], next: none } }
 

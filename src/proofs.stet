@@ -6,7 +6,7 @@ import server/private_rows { Private }
 import server/verbs { Verbs }
 import ./access
 import ./paging { NumberedPage, WantedByNumber }
-import ./state { database, Lines, Proof, ProofText }
+import ./state { database, Lines, Proof, ProofText, Release }
 
 pub fn add_routes(edit router: http.Router<Text>) {
   router.with(http.Options { max_body: 16 << 20, cpu: 5s }, group => {
@@ -17,25 +17,37 @@ pub fn add_routes(edit router: http.Router<Text>) {
   router.read("GET /books/:book/proofs/:round/lines", list_lines)
 }
 
-data NewProof is Json { lines: Lines }
-data ProofView is Json { round: Int, line_count: Int, uploaded_at: Moment }
+const max_rounds = 50
 
-fn proof_view(round: Int, proof: Proof) -> ProofView {
-  ProofView { round, line_count: proof.line_count, uploaded_at: proof.uploaded_at }
+data NewProof is Json { lines: Lines }
+pub data ProofView is Json { round: Int, line_count: Int, uploaded_at: Moment, release: Release? }
+
+pub fn view(round: Int, proof: Proof) -> ProofView {
+  ProofView {
+    round,
+    line_count: proof.line_count,
+    uploaded_at: proof.uploaded_at,
+    release: proof.release,
+  }
 }
 
 fn upload(caller: SignedIn<Text>, request: Request, book: Str, new: NewProof) -> Response {
   database.write(request, caller, (state, tx) => {
-    access.writer_for(state, tx, book).permit(:upload)
+    viewer = access.writer_for(state, tx, book)
+    viewer.permit(:upload)
     round = state.proofs.count_under(book) + 1
-    if round > 1 {
+    if round > 1 and not access.proof(state, viewer, round - 1).is_released() {
       fail error.conflict("the last proof hasn't been released", code: "still_open")
+    }
+
+    if round > max_rounds {
+      fail error.conflict("this book has too many rounds", code: "too_many")
     }
 
     proof = Proof { line_count: new.lines.size, uploaded_at: tx.now }
     state.proofs.insert((book, round), Private(book, proof))
     state.texts.insert((book, round), Private(book, ProofText { lines: new.lines }))
-    Created(proof_view(round, proof)).respond()
+    Created(view(round, proof)).respond()
   })
 }
 
@@ -45,7 +57,7 @@ fn list(caller: SignedIn<Text>, request: Request, book: Str) -> ProofsView {
   database.read(request, state => {
     viewer = access.viewer_for(state, caller, book)
     ProofsView {
-      items: state.rounds(book).map(round => proof_view(round, access.proof(state, viewer, round))),
+      items: state.rounds(book).map(round => view(round, access.proof(state, viewer, round))),
     }
   })
 }

@@ -1,5 +1,5 @@
 import server/scenarios
-import ./scenes { open_book, publisher, with_server }
+import ./scenes { open_book, publisher, release, with_server }
 
 with scenarios
 
@@ -37,5 +37,17 @@ test "a proof needs a line, and a line can't hold a line break" {
     for body in [`{"lines":[]}`, `{"lines":["a\nb"]}`, `{"lines":["a\r"]}`] {
       expect book.typesetter.post("{book.path}/proofs", body).status() == 400
     }
+  })
+}
+
+test "a book has at most 50 rounds" {
+  with_server(() => {
+    book = open_book("moby")
+    for _ in 0..50 {
+      expect release(book.editor, book.upload(["Call me"])).status() == 200
+    }
+
+    expect book.typesetter.post("{book.path}/proofs", `{"lines":["a"]}`).text_at("error")
+      == "too_many"
   })
 }

@@ -36,6 +36,7 @@ fn rule(
   database.write(request, caller, (state, tx) => {
     viewer = access.writer_for(state, tx, book)
     viewer.permit(:rule)
+    _ = access.open_proof(state, viewer, round)
     var mark = access.mark(state, viewer, round, id)
     if new.verdict is :approved and access.markup(state, viewer, round).has_approved_rival(mark) {
       fail error.conflict("it overlaps an approved mark, so reject that first", code: "overlaps")

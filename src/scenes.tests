@@ -90,3 +90,5 @@ pub fn approve(editor: TestClient, mark: Str) -> Reply {
 pub fn reject(editor: TestClient, mark: Str) -> Reply {
   editor.put("{mark}/ruling", `{"verdict":"rejected"}`)
 }
+
+pub fn release(editor: TestClient, proof: Str) -> Reply { editor.post("{proof}/release", "") }

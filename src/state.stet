@@ -46,9 +46,14 @@ pub type Line = Text
 
 pub type Lines = List<Line> where 1 <= it.size <= 100_000, "must have 1 to 100,000 lines"
 
+pub data Release { editor: Text, at: Moment }
+pub Release is Json
+
 // A proof's text is a row of its own, since it's large and is only written once.
-pub data Proof { line_count: Size, uploaded_at: Moment }
+pub data Proof { line_count: Size, uploaded_at: Moment, release: Release? = none }
 pub data ProofText { lines: Lines }
+
+pub fn Proof.is_released(self) -> Bool { @release is not none }
 
 // The owner of each `Private` row is its book, and only access.stet and the rules can look inside.
 pub type State {
@@ -90,9 +95,12 @@ pub fn State.rounds(self, book: Str) -> List<Int> {
 
 // All of the marks on one proof of the reader's book, or none if it has no such round.
 pub fn State.markup(self, reader: Reader, round: Int) -> Markup? {
-  if not @proofs.has((reader.owner, round)) { return none }
+  proof = try opened(@proofs.get((reader.owner, round)), reader)
   rows = @marks.all().under((reader.owner, round)).values()
-  Markup { marks: rows.map(row => row.read(reader) else panic("a book owns its marks")) }
+  Markup {
+    marks: rows.map(row => row.read(reader) else panic("a book owns its marks")),
+    is_released: proof.is_released(),
+  }
 }
 
 pub State is saved_state.Stored {
@@ -118,11 +126,19 @@ pub State is saved_state.Stored {
     tx.guard_rule("a contract never changes", books.all_old_rows(before.books, _ => false))
     tx.guard_rule("a proof's text never changes", texts.all_old_rows(before.texts, _ => false))
 
-    uploaded_by_right = proofs.all_changes(before.proofs, ((book, _), _, _) => {
-      before.role_in(book, tx.user_id, tx.role) is some(:typesetter | :editor)
+    proofs_by_right = proofs.all_changes(before.proofs, ((book, _), old_row, new_row) => {
+      reader = private_rows.read_as(book)
+      role = before.role_in(book, tx.user_id, tx.role)
+      may_change_proof(role, opened(old_row, reader), opened(new_row, reader))
     })
 
-    tx.guard_rule("only a book's typesetter or editor uploads a proof", uploaded_by_right)
+    tx.guard_rule("only an editor releases a proof, and that's final", proofs_by_right)
+
+    released_when_settled = proofs.all_changes(before.proofs, ((book, round), old_row, _) => {
+      old_row is none or after.markup(private_rows.read_as(book), round)?.is_settled() == true
+    })
+
+    tx.guard_rule("a proof isn't released while its marks overlap", released_when_settled)
 
     marked_by_right = marks.all_changes(before.marks, ((book, _, _), old_row, new_row) => {
       reader = private_rows.read_as(book)
@@ -131,6 +147,12 @@ pub State is saved_state.Stored {
     })
 
     tx.guard_rule("each role changes only its own part of a mark", marked_by_right)
+
+    marked_while_open = marks.all_changes(before.marks, ((book, round, _), _, _) => {
+      opened(before.proofs.get((book, round)), private_rows.read_as(book))?.is_released() == false
+    })
+
+    tx.guard_rule("a released proof's corrections never change", marked_while_open)
 
     // A request may break this one, so it has a message, which is sent with a 409.
     within_quota = marks.all_changes(before.marks, ((book, round, _), _, _) => {
@@ -148,6 +170,15 @@ pub State is saved_state.Stored {
 fn opened<T: Copy + Owned>(row: Private<T>?, reader: Reader) -> T? {
   stored = try row
   stored.read(reader) else panic("a book owns the rows under its id")
+}
+
+// A proof is uploaded, and is then edited just once, to release it.
+fn may_change_proof(role: Role?, before: Proof?, after: Proof?) -> Bool {
+  match (before, after) {
+    (none, some(proof)) => role is some(:typesetter | :editor) and not proof.is_released()
+    (some(was), some(now)) => role == :editor and not was.is_released() and now.is_released()
+    (_, none) => false
+  }
 }
 
 // Whether this person may add, edit or remove a mark. None stands for a mark that isn't there.

@@ -147,3 +147,36 @@ test "only an editor rules on a mark, and then its maker can't remove it" {
   put_mark(edit before, ruled(:approved))
   expect not allows(before, role.name, state => state.marks.remove(("moby", 1, "m1")))
 }
+
+fn put_proof(edit state: State, is_released: Bool) {
+  at = Moment.epoch()
+  release: Release? = if is_released { Release { editor: "editor", at } } else { none }
+  state.proofs.put(("moby", 1), Private("moby", Proof { line_count: 1, uploaded_at: at, release }))
+}
+
+fn released() -> State {
+  var state = marked()
+  put_proof(edit state, true)
+  state
+}
+
+test "only an editor releases a proof, and that's final" {
+  role = each(Role.all)
+  expect allows(marked(), role.name, state => put_proof(edit state, true)) == (role is :editor)
+  expect not allows(staffed(), role.name, state => put_proof(edit state, true))
+  expect not allows(released(), role.name, state => put_proof(edit state, false))
+  expect not allows(released(), role.name, state => state.proofs.remove(("moby", 1)))
+}
+
+test "a proof isn't released while its marks overlap" {
+  verdict = each(markup.Verdict.all)
+  var before = marked()
+  put_mark(edit before, ruled(verdict, "m2"))
+  expect allows(before, "editor", state => put_proof(edit state, true)) == (verdict is :rejected)
+}
+
+test "a released proof's corrections never change" {
+  expect not allows(released(), "author", state => put_mark(edit state, new_mark(:author, "m2")))
+  expect not allows(released(), "author", state => state.marks.remove(("moby", 1, "m1")))
+  expect not allows(released(), "editor", state => put_mark(edit state, ruled(:rejected)))
+}

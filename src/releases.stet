@@ -1,0 +1,72 @@
+// An editor releases a proof, and the typesetter collects its corrections.
+import error
+import json { Json }
+import server/http { Request, Response, SignedIn }
+import server/private_rows { Private }
+import server/verbs { Verbs }
+import ./access
+import ./marks
+import ./markup { Kind }
+import ./paging { NumberedPage, WantedByNumber }
+import ./proofs
+import ./ranges { Range }
+import ./state { database, Release }
+
+pub fn add_routes(edit router: http.Router<Text>) {
+  router.write("POST /books/:book/proofs/:round/release", release_proof)
+  router.read("GET /books/:book/proofs/:round/corrections", collect)
+}
+
+// A released proof takes no more marks or rulings, so nothing can come to overlap a correction
+// that the typesetter already has.
+fn release_proof(caller: SignedIn<Text>, request: Request, book: Str, round: Int) -> Response {
+  database.write(request, caller, (state, tx) => {
+    viewer = access.writer_for(state, tx, book)
+    viewer.permit(:rule)
+    var proof = access.open_proof(state, viewer, round)
+    if not access.markup(state, viewer, round).is_settled() {
+      fail error.conflict("some marks still overlap", code: "overlaps")
+    }
+
+    proof.release = Release { editor: tx.user_id, at: tx.now }
+    state.proofs.put((book, round), Private(book, proof))
+    http.json_of(200, proofs.view(round, proof))
+  })
+}
+
+data CorrectionView {
+  id: Text,
+  range: Range,
+  excerpt: Text,
+  replacement: Text,
+  note: Text,
+  kind: Kind,
+}
+
+CorrectionView is Json
+
+fn collect(
+  caller: SignedIn<Text>,
+  request: Request,
+  book: Str,
+  round: Int,
+  wanted: WantedByNumber,
+) -> NumberedPage<CorrectionView> {
+  database.read(request, state => {
+    viewer = access.viewer_for(state, caller, book)
+    corrections = access.corrections(state, viewer, round)
+      else fail error.conflict("an editor hasn't released this proof yet", code: "still_open")
+
+    paging.by_number(corrections.size, wanted, number => {
+      mark = corrections[number - 1]
+      CorrectionView {
+        id: mark.id,
+        range: mark.range(),
+        excerpt: marks.excerpt(state, viewer, round, mark.range()),
+        replacement: mark.proposal.replacement,
+        note: mark.proposal.note,
+        kind: mark.kind,
+      }
+    })
+  })
+}
