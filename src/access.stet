@@ -47,10 +47,12 @@ pub fn writer_for(state: State, tx: Tx, book: Str) -> Viewer {
   Viewer { reader: private_rows.read_as(book), id: tx.user_id, role }
 }
 
+fn not_allowed() -> error.Error {
+  error.forbidden("your role can't do that", code: "not_allowed")
+}
+
 pub fn Viewer.permit(self, action: Action) {
-  if not may(@role, action) {
-    fail error.forbidden("your role can't do that", code: "not_allowed")
-  }
+  if not may(@role, action) { fail not_allowed() }
 }
 
 pub fn Viewer.book(self) -> Str { @reader.owner }
@@ -65,6 +67,10 @@ pub fn cover(state: State, viewer: Viewer) -> Cover {
   stored = state.books.get(viewer.book()) else panic("a viewer's book exists")
   Book { title, contract } = stored.read(viewer.reader) else panic("a book owns its own row")
   Cover { title, contract: if may(viewer.role, :see_money) { contract } else { none } }
+}
+
+pub fn contract(state: State, viewer: Viewer) -> Contract {
+  cover(state, viewer).contract else fail not_allowed()
 }
 
 pub fn sees_every_book(caller: SignedIn<Text>) -> Bool { caller.role >= publisher_rank }

@@ -11,6 +11,7 @@ import server/http
 import server/private_rows
 import server/saved_state
 import ./access
+import ./bills
 import ./books
 import ./marks
 import ./people
@@ -33,6 +34,7 @@ fn add_routes(edit router: http.Router<Text>) {
   marks.add_routes(edit router)
   rulings.add_routes(edit router)
   releases.add_routes(edit router)
+  bills.add_routes(edit router)
   router.health("/healthz", () => true)
 }
 

@@ -48,7 +48,7 @@ pub fn view(state: State, viewer: Viewer, round: Int, mark: Mark) -> MarkView {
     note: mark.proposal.note,
     marked_as: mark.proposal.marked_as,
     kind: mark.kind,
-    status: markup.status(mark.ruling?.verdict, access.proof(state, viewer, round).is_released()),
+    status: mark.status(access.proof(state, viewer, round).is_released()),
     ruling: mark.ruling,
   }
 }

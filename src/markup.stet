@@ -38,12 +38,14 @@ pub type Status = pending | approved | rejected
 pub Status is Json
 
 // Releasing a proof approves each mark that no editor has ruled on.
-pub table status(verdict: Verdict?, is_released: Bool) -> Status {
+table status_of(verdict: Verdict?, is_released: Bool) -> Status {
   some(:approved) | _     => :approved
   some(:rejected) | _     => :rejected
   none            | true  => :approved
   none            | false => :pending
 }
+
+pub fn Mark.status(self, is_released: Bool) -> Status { status_of(@ruling?.verdict, is_released) }
 
 // All of one proof's marks.
 pub data Markup { marks: List<Mark>, is_released: Bool }

@@ -92,3 +92,5 @@ pub fn reject(editor: TestClient, mark: Str) -> Reply {
 }
 
 pub fn release(editor: TestClient, proof: Str) -> Reply { editor.post("{proof}/release", "") }
+
+pub fn TestBook.bill(self) -> Reply { @author.get("{@path}/bill") }
