@@ -1,6 +1,8 @@
 // Each book's contract allows 2 lines free, and charges 1.50 for each of the rest.
 import server/scenarios
-import ./scenes { add_mark, approve, open_book, publisher, reject, release, span, with_server }
+import ./scenes {
+  add_mark, approve, open_book, publisher, reclassify, reject, release, span, with_server,
+}
 
 with scenarios
 
@@ -60,5 +62,30 @@ test "proofreaders and typesetters can't see the bill" {
     for client in [book.proofreader, book.typesetter] {
       expect client.get("{book.path}/bill").status() == 403
     }
+  })
+}
+
+test "the bill follows an editor's reclassifying, even after a release" {
+  with_server(() => {
+    book = open_book("moby")
+    proof = book.upload(five_lines)
+    path = add_mark(book.author, proof, :fix, span(1, 0, 5, 4))
+    _ = release(book.editor, proof)
+
+    reclassified = reclassify(book.editor, path, :alteration)
+    expect reclassified.text_at("marked_as") == "fix" and reclassified.contains("reclassified_by")
+    expect book.bill().json_at("amount") == "4.50"
+
+    expect reclassify(book.author, path, :fix).status() == 403
+    expect reclassify(book.editor, path, :fix).status() == 200
+    expect book.bill().json_at("amount") == "0.00"
+  })
+}
+
+test "a proofreader's mark can't be charged to the author" {
+  with_server(() => {
+    book = open_book("moby")
+    path = add_mark(book.proofreader, book.upload(five_lines), :fix, span(1, 0, 5, 4))
+    expect reclassify(book.editor, path, :alteration).text_at("error") == "not_by_author"
   })
 }

@@ -32,6 +32,7 @@ pub data MarkView {
   note: Text,
   marked_as: Kind,
   kind: Kind,
+  reclassified_by: Text?,
   status: Status,
   ruling: Ruling?,
 }
@@ -48,6 +49,7 @@ pub fn view(state: State, viewer: Viewer, round: Int, mark: Mark) -> MarkView {
     note: mark.proposal.note,
     marked_as: mark.proposal.marked_as,
     kind: mark.kind,
+    reclassified_by: mark.reclassified_by,
     status: mark.status(access.proof(state, viewer, round).is_released()),
     ruling: mark.ruling,
   }

@@ -26,8 +26,13 @@ pub data Ruling { verdict: Verdict, editor: Text, note: Note }
 pub Ruling is Json
 
 // The proposal is frozen so that a list of all of a proof's marks needn't copy their text.
-pub data Mark { id: Text, proposal: Frozen<Proposal>, kind: Kind, ruling: Ruling? = none }
-  where kind is :fix or proposal.is_by_author
+pub data Mark {
+  id: Text,
+  proposal: Frozen<Proposal>,
+  kind: Kind,
+  reclassified_by: Text? = none,
+  ruling: Ruling? = none,
+} where kind is :fix or proposal.is_by_author
 
 pub fn Mark.range(self) -> Range { @proposal.range }
 

@@ -1,4 +1,4 @@
-// Editors see which marks overlap, and rule on them.
+// Editors see which marks overlap, rule on them, and correct their kinds.
 import error
 import json { Json }
 import server/http { Request, Response, SignedIn }
@@ -6,12 +6,13 @@ import server/private_rows { Private }
 import server/verbs { Verbs }
 import ./access
 import ./marks
-import ./markup { Note, Overlap, Ruling, Verdict }
+import ./markup { Kind, Note, Overlap, Ruling, Verdict }
 import ./state { database }
 
 pub fn add_routes(edit router: http.Router<Text>) {
   router.read("GET /books/:book/proofs/:round/overlaps", list_overlaps)
   router.write("PUT /books/:book/proofs/:round/marks/:id/ruling", rule)
+  router.write("PUT /books/:book/proofs/:round/marks/:id/kind", reclassify)
 }
 
 data OverlapsView is Json { items: List<Overlap> }
@@ -44,6 +45,36 @@ fn rule(
 
     mark.ruling = Ruling { verdict: new.verdict, editor: tx.user_id, note: new.note }
     state.marks.put((book, round, id), Private(book, mark))
+    http.json_of(200, marks.view(state, viewer, round, mark))
+  })
+}
+
+data NewKind is Json { kind: Kind }
+
+// This still works after a release, since that's when the typesetter first sees what's called their
+// mistake, and can dispute it.
+fn reclassify(
+  caller: SignedIn<Text>,
+  request: Request,
+  book: Str,
+  round: Int,
+  id: Str,
+  new: NewKind,
+) -> Response {
+  database.write(request, caller, (state, tx) => {
+    viewer = access.writer_for(state, tx, book)
+    viewer.permit(:rule)
+    var mark = access.mark(state, viewer, round, id)
+    if new.kind is :alteration and not mark.proposal.is_by_author {
+      fail error.conflict("only an author's mark can be an alteration", code: "not_by_author")
+    }
+
+    if mark.kind != new.kind {
+      mark.kind = new.kind
+      mark.reclassified_by = tx.user_id
+      state.marks.put((book, round, id), Private(book, mark))
+    }
+
     http.json_of(200, marks.view(state, viewer, round, mark))
   })
 }

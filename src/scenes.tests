@@ -94,3 +94,7 @@ pub fn reject(editor: TestClient, mark: Str) -> Reply {
 pub fn release(editor: TestClient, proof: Str) -> Reply { editor.post("{proof}/release", "") }
 
 pub fn TestBook.bill(self) -> Reply { @author.get("{@path}/bill") }
+
+pub fn reclassify(editor: TestClient, mark: Str, kind: Kind) -> Reply {
+  editor.put("{mark}/kind", json.object().put("kind", kind).finish())
+}

@@ -148,8 +148,10 @@ pub State is saved_state.Stored {
 
     tx.guard_rule("each role changes only its own part of a mark", marked_by_right)
 
-    marked_while_open = marks.all_changes(before.marks, ((book, round, _), _, _) => {
-      opened(before.proofs.get((book, round)), private_rows.read_as(book))?.is_released() == false
+    marked_while_open = marks.all_changes(before.marks, ((book, round, _), old_row, new_row) => {
+      reader = private_rows.read_as(book)
+      opened(before.proofs.get((book, round)), reader)?.is_released() == false
+        or is_same_correction(opened(old_row, reader), opened(new_row, reader))
     })
 
     tx.guard_rule("a released proof's corrections never change", marked_while_open)
@@ -192,4 +194,9 @@ fn may_change_mark(person: Str, role: Role?, before: Mark?, after: Mark?) -> Boo
     (some(was), some(now)) => role == :editor and now.proposal == was.proposal
     (none, none) => true
   }
+}
+
+// Whether a mark asks the same of the typesetter as it did, as it does when it's reclassified.
+fn is_same_correction(before: Mark?, after: Mark?) -> Bool {
+  before?.proposal == after?.proposal and before?.ruling == after?.ruling
 }

@@ -180,3 +180,11 @@ test "a released proof's corrections never change" {
   expect not allows(released(), "author", state => state.marks.remove(("moby", 1, "m1")))
   expect not allows(released(), "editor", state => put_mark(edit state, ruled(:rejected)))
 }
+
+test "only an editor reclassifies a mark, before or after its release" {
+  role = each(Role.all)
+  altered = Mark { ..new_mark(:author), kind: :alteration }
+  for before in [marked(), released()] {
+    expect allows(before, role.name, state => put_mark(edit state, altered)) == (role is :editor)
+  }
+}
