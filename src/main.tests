@@ -1,0 +1,213 @@
+// Tests of the whole desk: against a plain model, and through crashes.
+import json
+import tasks
+import server/scenarios { Reply, TestClient, kill, start }
+import ./markup { Kind }
+import ./scenes {
+  add_mark, approve, mark_body, open_book, reclassify, reject, release, Span, span, TestBook,
+  with_server,
+}
+
+with scenarios
+
+// The model numbers the characters of this proof from 0, counting each line's break.
+const page: List<Text> = ["ab", "cd", "ef", "gh"]
+const width = 3
+
+type Place = Int where 0 <= it < 12
+type Length = Int where 0 <= it <= 7
+type Pick = Int where 0 <= it < 4
+
+type Action =
+  | alter(Place, Length)
+  | author_fixes(Place, Length)
+  | proofreader_fixes(Place, Length)
+  | approve(Pick)
+  | reject(Pick)
+  | reclassify(Pick, Kind)
+  | withdraw(Pick)
+  | next_round
+  | crash
+
+type Actions = List<Action> where it.size <= 24
+
+// It has the characters from `start` up to `end`.
+data ModelMark {
+  id: Text,
+  round: Int,
+  start: Int,
+  end: Int,
+  is_authors: Bool,
+  kind: Kind,
+  status: Text = "pending",
+}
+
+fn ModelMark.has(self, character: Int) -> Bool { @start <= character < @end }
+
+// Whether it inserts its text in the middle of the other's, or just where the other inserts.
+fn ModelMark.inserts_in(self, other: ModelMark) -> Bool {
+  @start == @end
+    and ((other.has(@start - 1) and other.has(@start)) or other.start == other.end == @start)
+}
+
+fn ModelMark.clashes_with(self, other: ModelMark) -> Bool {
+  if @id == other.id or @round != other.round { return false }
+  for character in @start..@end {
+    if other.has(character) { return true }
+  }
+
+  @inserts_in(other) or other.inserts_in(self)
+}
+
+// The desk and its model, which take each step together.
+data Twins { book: TestBook, round: Int = 1, marks: List<ModelMark> = [] }
+
+fn Twins.proof(self, round: Int) -> Text { "{@book.path}/proofs/{round}" }
+fn Twins.path(self, mark: ModelMark) -> Text { "{@proof(mark.round)}/marks/{mark.id}" }
+
+fn Twins.maker(self, is_authors: Bool) -> TestClient {
+  if is_authors { @book.author } else { @book.proofreader }
+}
+
+// The place in `marks` of one of the latest few.
+fn Twins.picked(self, pick: Pick) -> Int? {
+  if @marks.is_empty() { none } else { @marks.size - 1 - pick % @marks.size }
+}
+
+fn Twins.mark(edit self, is_authors: Bool, kind: Kind, first: Place, length: Length) {
+  end = min(first + length, page.size * width)
+  range = span(first / width + 1, first % width, end / width + 1, end % width)
+  id = @maker(is_authors).post("{@proof(@round)}/marks", mark_body(kind, range)).text_at("id")
+  @marks.push(ModelMark { id, round: @round, start: first, end, is_authors, kind })
+}
+
+fn Twins.rule(edit self, at: Int, verdict: Str) {
+  mark = @marks[at]
+  has_rival = @marks.any(other => other.status == "approved" and other.clashes_with(mark))
+  is_allowed = mark.round == @round and (verdict == "rejected" or not has_rival)
+  reply = @book.editor.put("{@path(mark)}/ruling", json.object().put("verdict", verdict).finish())
+  expect reply.status() == if is_allowed { 200 } else { 409 }
+  if is_allowed { @marks[at].status = verdict }
+}
+
+fn Twins.reclassify(edit self, at: Int, kind: Kind) {
+  is_allowed = kind is :fix or @marks[at].is_authors
+  expect reclassify(@book.editor, @path(@marks[at]), kind).status()
+    == if is_allowed { 200 } else { 409 }
+  if is_allowed { @marks[at].kind = kind }
+}
+
+fn Twins.withdraw(edit self, at: Int) {
+  mark = @marks[at]
+  is_allowed = mark.status == "pending"
+  expect @maker(mark.is_authors).delete(@path(mark)).status() == if is_allowed { 204 } else { 409 }
+  if is_allowed { _ = @marks.remove(at) }
+}
+
+fn Twins.next_round(edit self) {
+  live = @marks.filter(mark => mark.round == @round and mark.status != "rejected")
+  has_clash = live.any(mark => live.any(other => mark.clashes_with(other)))
+  expect release(@book.editor, @proof(@round)).status() == if has_clash { 409 } else { 200 }
+  if has_clash { return }
+
+  for edit mark in @marks {
+    if mark.status == "pending" { mark.status = "approved" }
+  }
+
+  _ = @book.upload(page)
+  @round += 1
+}
+
+fn Twins.take_step(edit self, action: Action) {
+  match action {
+    :alter(first, length) => @mark(true, :alteration, first, length)
+    :author_fixes(first, length) => @mark(true, :fix, first, length)
+    :proofreader_fixes(first, length) => @mark(false, :fix, first, length)
+    :approve(pick) => @rule(@picked(pick) else return, "approved")
+    :reject(pick) => @rule(@picked(pick) else return, "rejected")
+    :reclassify(pick, kind) => @reclassify(@picked(pick) else return, kind)
+    :withdraw(pick) => @withdraw(@picked(pick) else return)
+    :next_round => @next_round()
+    :crash => {
+      kill()
+      start([])
+    }
+  }
+}
+
+fn Twins.compare_bills(self) {
+  var lines = Set<(Int, Int)>()
+  for mark in @marks {
+    if mark.kind is :fix or mark.status != "approved" { continue }
+    lines.add((mark.round, mark.start / width))
+    for character in mark.start..mark.end { lines.add((mark.round, character / width)) }
+  }
+
+  cents = max(lines.size - 2, 0) * 150
+  bill = @book.bill()
+  expect bill.int_at("altered_lines") == lines.size
+  expect bill.json_at("amount") == "{cents / 100}.{(cents % 100).zero_pad(2)}"
+}
+
+fn Twins.compare_corrections(self) {
+  expect @book.typesetter.get("{@proof(@round)}/corrections").status() == 409
+  for round in 1..@round {
+    approved = @marks.filter(mark => mark.round == round and mark.status == "approved")
+    collected = @book.typesetter.get("{@proof(round)}/corrections")
+    expect collected.int_at("items.size") == approved.size
+    for i, mark in approved.sorted_by(mark => (mark.start, mark.end)) {
+      expect collected.text_at("items.{i}.id") == mark.id
+    }
+  }
+}
+
+test "the desk agrees with a plain model" (actions: Actions) {
+  set_time_limit(5m)
+  with_server(() => {
+    var twins = Twins { book: open_book("moby") }
+    _ = twins.book.upload(page)
+    for action in actions + [Action.next_round] {
+      twins.take_step(action)
+      twins.compare_bills()
+    }
+
+    twins.compare_corrections()
+  })
+}
+
+fn alter_line(book: TestBook, proof: Str, line: Int) -> Reply {
+  author = book.author.with_header("idempotency-key", "line-{line}")
+  author.post("{proof}/marks", mark_body(:alteration, span(line, 0, line, 2)))
+}
+
+// `simulate` runs this many times, with a crash, a power loss or a disk fault at each step in turn.
+test "whatever fails, an acknowledged mark is kept and a retry doesn't make it twice" {
+  set_time_limit(5m)
+  with_server(() => {
+    book = open_book("moby")
+    proof = book.upload(page)
+    replies = simulate(() => tasks.map_index(3, i => alter_line(book, proof, i + 1)))
+
+    saved = book.author.get("{proof}/marks")
+    for reply in replies {
+      if reply.end is :status(201) { expect saved.contains(reply.text_at("id")) }
+    }
+
+    for line in 1..=3 { expect alter_line(book, proof, line).status() == 201 }
+    expect book.author.get("{proof}/marks").int_at("items.size") == 3
+  })
+}
+
+test "whatever fails, a release reaches both the typesetter and the bill, or neither" {
+  set_time_limit(5m)
+  with_server(() => {
+    book = open_book("moby")
+    proof = book.upload(page)
+    _ = add_mark(book.author, proof, :alteration, span(1, 0, 3, 1))
+    reply = simulate(() => release(book.editor, proof))
+
+    is_collected = book.typesetter.get("{proof}/corrections").status() == 200
+    if reply.end is :status(200) { expect is_collected }
+    expect book.bill().json_at("amount") == if is_collected { "1.50" } else { "0.00" }
+  })
+}
