@@ -1,14 +1,20 @@
-// These tests find every route by themselves, including any that's added later.
+// The first two tests find every route by themselves, including any that's added later.
 import server/access_test { Customer }
 import server/request_search
 import server/scenarios
-import ./scenes { add_mark, open_book, publisher, release, span, with_server }
+import ./scenes {
+  add_mark, mark_body, open_book, publisher, reclassify, release, span, with_server,
+}
+
+const round_routes = "/books/:book/proofs/:round"
+const editors_routes = "PUT POST {round_routes}/* except {round_routes}/marks"
 
 // A customer is one book, with the people who work on it.
 fn set_up_book(name: Str) -> Customer {
   book = open_book(name)
   first = book.upload(["{name} first proof"])
-  _ = add_mark(book.author, first, :alteration, span(1, 0, 1, 4), "{name} collected")
+  collected = add_mark(book.author, first, :fix, span(1, 0, 1, 4), "{name} collected")
+  _ = reclassify(book.editor, collected, :alteration)
   _ = release(book.editor, first)
 
   proof = book.upload(["{name} line one", "{name} line two"])
@@ -18,6 +24,13 @@ fn set_up_book(name: Str) -> Customer {
     people: [book.editor, book.author, book.proofreader, book.typesetter],
     staff: [publisher()],
     staff_only: ["/people/*", "POST /books", "PUT DELETE /books/:book/people/:person"],
+    refused: [
+      (book.typesetter, "{round_routes}/* except {round_routes}/lines {round_routes}/corrections"),
+      (book.typesetter, "/books/:book/bill"),
+      (book.proofreader, "/books/:book/bill"),
+      (book.proofreader, editors_routes),
+      (book.author, editors_routes),
+    ],
   }
 }
 
@@ -29,4 +42,30 @@ test "each route keeps books apart" with scenarios {
 test "no sequence of requests breaks a rule" (seed: request_search.Seed) with scenarios {
   set_time_limit(5m)
   request_search.run(with_server, seed, set_up_book)
+}
+
+test "someone who has lost their seat can't reach anything in the book" with scenarios {
+  with_server(() => {
+    book = open_book("moby")
+    proof = book.upload(["Call me"])
+    leaver = book.seat("leaver", :author)
+    keyed = leaver.client.with_header("idempotency-key", "first")
+    path = add_mark(keyed, proof, :fix, span(1, 0, 1, 4))
+    expect publisher().delete("{book.path}/people/{leaver.id}").status() == 204
+
+    expect leaver.client.get(path).status() == 404
+    for end in ["", "/people", "/proofs", "/bill"] {
+      expect leaver.client.get(book.path + end).status() == 404
+    }
+
+    for end in ["/lines", "/marks", "/overlaps", "/corrections"] {
+      expect leaver.client.get(proof + end).status() == 404
+    }
+
+    // A repeated request would otherwise be sent its first reply, with the proof's text in it.
+    body = mark_body(:fix, span(1, 0, 1, 4))
+    expect keyed.post("{proof}/marks", body).status() == 409
+    expect leaver.client.post("{proof}/marks", body).status() == 404
+    expect leaver.client.delete(path).status() == 404
+  })
 }

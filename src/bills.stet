@@ -11,6 +11,7 @@ pub fn add_routes(edit router: http.Router<Text>) { router.read("GET /books/:boo
 data RoundView { round: Int, altered_lines: Size }
 
 data BillView {
+  title: Text,
   contract: Contract,
   rounds: List<RoundView>,
   altered_lines: Int,
@@ -35,6 +36,7 @@ fn show(caller: SignedIn<Text>, request: Request, book: Str) -> BillView {
 
     billing.Charge { altered_lines, free_lines_left, charged_lines, amount } =
       contract.charge(rounds.map(round => round.altered_lines))
-    BillView { contract, rounds, altered_lines, free_lines_left, charged_lines, amount }
+    title = access.cover(state, viewer).title
+    BillView { title, contract, rounds, altered_lines, free_lines_left, charged_lines, amount }
   })
 }
