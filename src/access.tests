@@ -19,7 +19,7 @@ fn set_up_book(name: Str) -> Customer {
 
   proof = book.upload(["{name} line one", "{name} line two"])
   _ = add_mark(book.author, proof, :alteration, span(1, 0, 1, 4), "{name} altered")
-  _ = add_mark(book.proofreader, proof, :fix, span(1, 2, 2, 4), "{name} fixed")
+  _ = add_mark(book.proofreader, proof, :fix, span(1, 2, 2, 0), "{name} fixed")
   Customer {
     people: [book.editor, book.author, book.proofreader, book.typesetter],
     staff: [publisher()],

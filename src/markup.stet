@@ -75,7 +75,6 @@ fn Markup.in_reading_order(self) -> List<Mark> {
 // The ids of marks that overlap each other, directly or through others, and the text that they
 // span.
 pub data Overlap { range: Range, marks: List<Text> }
-pub Overlap is Json
 
 // What the editors still have to settle, in the order of the text.
 pub fn Markup.overlaps(self) -> List<Overlap> {

@@ -6,7 +6,8 @@ import server/private_rows { Private }
 import server/verbs { Verbs }
 import ./access
 import ./marks
-import ./markup { Kind, Note, Overlap, Ruling, Verdict }
+import ./markup { Kind, Note, Ruling, Verdict }
+import ./ranges { Range }
 import ./state { database }
 
 pub fn add_routes(edit router: http.Router<Text>) {
@@ -15,12 +16,18 @@ pub fn add_routes(edit router: http.Router<Text>) {
   router.write("PUT /books/:book/proofs/:round/marks/:id/kind", reclassify)
 }
 
-data OverlapsView is Json { items: List<Overlap> }
+data OverlapView { range: Range, excerpt: Text, marks: List<Text> }
+data OverlapsView is Json { items: List<OverlapView> }
 
 fn list_overlaps(caller: SignedIn<Text>, request: Request, book: Str, round: Int) -> OverlapsView {
   database.read(request, state => {
     viewer = access.viewer_for(state, caller, book)
-    OverlapsView { items: access.markup(state, viewer, round).overlaps() }
+    items = access.markup(state, viewer, round).overlaps().map(overlap => {
+      excerpt = marks.excerpt(state, viewer, round, overlap.range)
+      OverlapView { range: overlap.range, excerpt, marks: overlap.marks }
+    })
+
+    OverlapsView { items }
   })
 }
 

@@ -15,6 +15,7 @@ test "an overlap is listed until an editor has rejected one side of it" {
     overlaps = book.editor.get("{proof}/overlaps")
     expect overlaps.int_at("items.size") == 1 and overlaps.int_at("items.0.marks.size") == 2
     expect overlaps.json_at("items.0.range") == json.encode(span(1, 5, 1, 16))
+    expect overlaps.text_at("items.0.excerpt") == "me Ishmeal."
     expect altered.ends_with(overlaps.text_at("items.0.marks.0"))
     expect book.typesetter.get("{proof}/overlaps").status() == 403
 
