@@ -1,15 +1,20 @@
-// Runs the built server, for what a simulation can't show: real sockets, files and sizes.
+// Takes the built server through its largest proof, with the most marks that a proof may have.
 //
 // It starts in an empty folder, with the program's path in PROGRAM, a free port in PORT, and its
 // address in URL.
 import exec
 import json { Json }
 import settings
+import tasks
 import web
 
 const publisher_token = "the-publishers-own-long-token"
 
+const line_count = 100_000
+const mark_count = 20_000
+
 data Hired is Json { id: Text, token: Text }
+data Made is Json { id: Text }
 
 // Starts the server, and waits until it says that it's ready.
 fn start() -> exec.Child {
@@ -31,8 +36,78 @@ fn client(token: Str) -> web.Client {
   web.Client { site: web.site(url), auth: web.bearer_from_secret(copy token, url) }
 }
 
+fn seat(book: Str, role: Str) -> web.Client {
+  publisher = client(publisher_token)
+  person = publisher.post_json<Hired>("/people", json.object().put("name", role).finish())
+  body = json.object().put("role", role).finish()
+  request = web.Request { method: "PUT", body: :bytes("application/json", body.bytes) }
+  _ = publisher.request("/books/{book}/people/{person.id}", request)
+  client(person.token)
+}
+
+// An alteration of the lines from `first` up to `end`.
+fn alteration(first: Int, end: Int, replacement: Str) -> Text {
+  range = json
+    .object()
+    .object("from", json.object().put("line", first).put("offset", 0))
+    .object("to", json.object().put("line", end).put("offset", 0))
+  json
+    .object()
+    .object("range", range)
+    .put("replacement", replacement)
+    .put("kind", "alteration")
+    .finish()
+}
+
+fn check(holds: Bool, what: Str) {
+  if not holds { panic("expected that {what}") }
+}
+
 fn main() {
+  var server = start()
+  terms = `{"title":"Moby","contract":{"free_lines":100,"price_per_line":2.50}}`
+  book = client(publisher_token).post_json<Made>("/books", terms).id
+  (author, editor, typesetter) =
+    (seat(book, "author"), seat(book, "editor"), seat(book, "typesetter"))
+
+  lines = List.filled(line_count, "whale ".repeat(27))
+  _ = typesetter.post_json<json.Tree>(
+    "/books/{book}/proofs",
+    json.object().put("lines", lines).finish(),
+  )
+
+  // One mark overlaps all the others, which each alter five lines.
+  everything = alteration(1, line_count + 1, "🐋".repeat(5_000))
+  rival = author.post_json<Made>("/books/{book}/proofs/1/marks", everything).id
+  _ = tasks.map_index(mark_count - 1, 32, i => {
+    author.post_json<Made>("/books/{book}/proofs/1/marks", alteration(5 * i + 1, 5 * i + 6, "fish"))
+  })
+
+  overlaps = json.parse(editor.get("/books/{book}/proofs/1/overlaps").body)
+  check(overlaps.at("items").item(0).at("marks").items().count() == mark_count, "all overlap")
+
+  rejection = web.Request {
+    method: "PUT",
+    body: :bytes("application/json", `{"verdict":"rejected"}`),
+  }
+
+  _ = editor.request("/books/{book}/proofs/1/marks/{rival}/ruling", rejection)
+  _ = editor.post("/books/{book}/proofs/1/release", :empty)
+
+  // All of that is really on the disk.
+  _ = exec.stop(server, :kill, 0s)
   server = start()
-  _ = client(publisher_token).post_json<Hired>("/people", `{"name":"Ann"}`)
-  if exec.stop(server, :term, 10s) is not :exited(0) { panic("the server didn't stop cleanly") }
+
+  var collected = 0, next: Int? = 1
+  while next is some(from) {
+    page =
+      json.parse(typesetter.get("/books/{book}/proofs/1/corrections?limit=1000&from={from}").body)
+    collected += page.at("items").items().count()
+    next = page.at("next").opt_int()
+  }
+
+  check(collected == mark_count - 1, "every approved mark is collected")
+  bill = json.parse(author.get("/books/{book}/bill").body)
+  check(bill.at("amount").json() == "249737.50", "99,895 lines are charged")
+  check(exec.stop(server, :term, 10s) is :exited(0), "the server stops cleanly")
 }
