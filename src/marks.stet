@@ -51,7 +51,7 @@ pub fn view(state: State, viewer: Viewer, round: Int, mark: Mark) -> MarkView {
     kind: mark.kind,
     reclassified_by: mark.reclassified_by,
     status: mark.status(access.proof(state, viewer, round).is_released()),
-    ruling: mark.ruling,
+    ruling: mark.ruling?.value,
   }
 }
 

@@ -25,13 +25,13 @@ pub Verdict is Json
 pub data Ruling { verdict: Verdict, editor: Text, note: Note }
 pub Ruling is Json
 
-// The proposal is frozen so that a list of all of a proof's marks needn't copy their text.
+// The parts with text are frozen, so that listing all of a proof's marks doesn't copy it.
 pub data Mark {
   id: Text,
   proposal: Frozen<Proposal>,
   kind: Kind,
   reclassified_by: Text? = none,
-  ruling: Ruling? = none,
+  ruling: Frozen<Ruling>? = none,
 } where kind is :fix or proposal.is_by_author
 
 pub fn Mark.range(self) -> Range { @proposal.range }

@@ -19,7 +19,7 @@ pub fn drawn(sketches: [Sketch]) -> List<Mark> {
       marked_as: kind,
     }
 
-    ruling = verdict.map(given => Ruling { verdict: given, editor: "ed", note: "" })
+    ruling = verdict.map(given => Frozen.of(Ruling { verdict: given, editor: "ed", note: "" }))
     Mark { id: "{i}", proposal: Frozen.of(proposal), kind, ruling }
   })
 }

@@ -50,7 +50,7 @@ fn rule(
       fail error.conflict("it overlaps an approved mark, so reject that first", code: "overlaps")
     }
 
-    mark.ruling = Ruling { verdict: new.verdict, editor: tx.user_id, note: new.note }
+    mark.ruling = Frozen.of(Ruling { verdict: new.verdict, editor: tx.user_id, note: new.note })
     state.marks.put((book, round, id), Private(book, mark))
     http.json_of(200, marks.view(state, viewer, round, mark))
   })

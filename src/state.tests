@@ -134,7 +134,10 @@ test "a proof has at most 20,000 marks" {
 }
 
 fn ruled(verdict: markup.Verdict, id: Str = "m1") -> Mark {
-  Mark { ..new_mark(:author, id), ruling: markup.Ruling { verdict, editor: "editor", note: "" } }
+  Mark {
+    ..new_mark(:author, id),
+    ruling: Frozen.of(markup.Ruling { verdict, editor: "editor", note: "" }),
+  }
 }
 
 test "only an editor rules on a mark, and then its maker can't remove it" {
