@@ -63,9 +63,21 @@ pub fn Markup.has_approved_rival(self, mark: Mark) -> Bool {
   })
 }
 
-// The marks that stand, in the order of the text. An insertion goes before a range that starts
-// where it is.
+spec fn Markup.standing(self) -> [Mark] { @marks.filter(mark => mark.stands()) }
+
+spec fn are_apart(marks: [Mark]) -> Bool {
+  every i in 0..marks.size {
+    every j in 0..marks.size { i == j or not marks[i].range().overlaps(marks[j].range()) }
+  }
+}
+
+// The marks that stand, in the order of the text.
 fn Markup.in_reading_order(self) -> List<Mark> {
+  claim is_permutation(result, @standing())
+  claim every i in 0..result.size {
+    every j in i + 1..result.size { not result[j].range().sorts_before(result[i].range()) }
+  }
+
   @marks.filter(mark => mark.stands()).sorted_by(mark => {
     Range { from, to } = mark.range()
     (from.line, from.offset, to.line, to.offset)
@@ -94,8 +106,13 @@ pub fn Markup.overlaps(self) -> List<Overlap> {
 
 // Whether the proof is fit to release, because no two marks that stand overlap.
 pub fn Markup.is_settled(self) -> Bool {
+  claim result == are_apart(@standing())
+
   ordered = @in_reading_order()
+  proof permutation_all_pairs(ordered, @standing(), (a, b) => not a.range().overlaps(b.range()))
   for i in 1..ordered.size {
+    invariant are_apart(ordered[..min(i, ordered.size)])
+
     if ordered[i - 1].range().overlaps(ordered[i].range()) { return false }
   }
 
@@ -104,5 +121,17 @@ pub fn Markup.is_settled(self) -> Bool {
 
 // What the typesetter collects, in the order of the text. There's nothing until the release.
 pub fn Markup.corrections(self) -> List<Mark>? {
+  claim (result is not none) == @is_released
+  claim if result is some(collected) {
+    is_permutation(collected, @marks.filter(mark => mark.status(@is_released) is :approved))
+  }
+
+  // The typesetter never gets a rejected mark, or two that overlap from a proof that was settled.
+  claim if result is some(collected) {
+    every mark in collected { mark.ruling?.verdict != :rejected }
+  }
+
+  claim if result is some(collected) and are_apart(@standing()) { are_apart(collected) }
+
   if @is_released { @in_reading_order() } else { none }
 }

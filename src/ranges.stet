@@ -25,8 +25,18 @@ pub fn Range.overlaps(self, other: Range) -> Bool {
     if @covers(at) and other.covers(at) { result }
   }
 
+  // Ranges that share no character only overlap if one of them is an insertion.
+  claim if result and @from != @to and other.from != other.to {
+    (@covers(other.from) and other.covers(other.from)) or (@covers(@from) and other.covers(@from))
+  }
+
   // Two insertions in one place are equal ranges, and nothing says which of them would go first.
   self == other or (@from.is_before(other.to) and other.from.is_before(@to))
+}
+
+// The order of the text, in which an insertion goes before a range that starts where it is.
+pub spec fn Range.sorts_before(self, other: Range) -> Bool {
+  @from.is_before(other.from) or (@from == other.from and @to.is_before(other.to))
 }
 
 // Whether the range has one of the line's characters or its break, or inserts text in the line.
