@@ -118,13 +118,18 @@ pub State is saved_state.Stored {
     staffing_is_same = people.all_changes(before.people, (_, _, _) => false)
       and books.all_changes(before.books, (_, _, _) => false)
       and seats.all_changes(before.seats, (_, _, _) => false)
-    tx.guard_rule(
-      "only the publisher manages people, books and seats",
-      tx.role >= publisher_rank or staffing_is_same,
-    )
+    staffed_by_right = tx.role >= publisher_rank or staffing_is_same
+    kept_staffed_by_right =
+      tx.keeps_rule("only the publisher manages people, books and seats", staffed_by_right)
+    proved require kept_staffed_by_right
 
-    tx.guard_rule("a contract never changes", books.all_old_rows(before.books, _ => false))
-    tx.guard_rule("a proof's text never changes", texts.all_old_rows(before.texts, _ => false))
+    same_contracts = books.all_old_rows(before.books, _ => false)
+    kept_same_contracts = tx.keeps_rule("a contract never changes", same_contracts)
+    proved require kept_same_contracts
+
+    same_texts = texts.all_old_rows(before.texts, _ => false)
+    kept_same_texts = tx.keeps_rule("a proof's text never changes", same_texts)
+    proved require kept_same_texts
 
     proofs_by_right = proofs.all_changes(before.proofs, ((book, _), old_row, new_row) => {
       reader = private_rows.read_as(book)
@@ -132,13 +137,17 @@ pub State is saved_state.Stored {
       may_change_proof(role, opened(old_row, reader), opened(new_row, reader))
     })
 
-    tx.guard_rule("only an editor releases a proof, and that's final", proofs_by_right)
+    kept_proofs_by_right =
+      tx.keeps_rule("only an editor releases a proof, and that's final", proofs_by_right)
+    proved require kept_proofs_by_right
 
     released_when_settled = proofs.all_changes(before.proofs, ((book, round), old_row, _) => {
       old_row is none or after.markup(private_rows.read_as(book), round)?.is_settled() == true
     })
 
-    tx.guard_rule("a proof isn't released while its marks overlap", released_when_settled)
+    kept_released_when_settled =
+      tx.keeps_rule("a proof isn't released while its marks overlap", released_when_settled)
+    proved require kept_released_when_settled
 
     marked_by_right = marks.all_changes(before.marks, ((book, _, _), old_row, new_row) => {
       reader = private_rows.read_as(book)
@@ -146,7 +155,9 @@ pub State is saved_state.Stored {
       may_change_mark(tx.user_id, role, opened(old_row, reader), opened(new_row, reader))
     })
 
-    tx.guard_rule("each role changes only its own part of a mark", marked_by_right)
+    kept_marked_by_right =
+      tx.keeps_rule("each role changes only its own part of a mark", marked_by_right)
+    proved require kept_marked_by_right
 
     marked_while_open = marks.all_changes(before.marks, ((book, round, _), old_row, new_row) => {
       reader = private_rows.read_as(book)
@@ -154,7 +165,9 @@ pub State is saved_state.Stored {
         or is_same_correction(opened(old_row, reader), opened(new_row, reader))
     })
 
-    tx.guard_rule("a released proof's corrections never change", marked_while_open)
+    kept_marked_while_open =
+      tx.keeps_rule("a released proof's corrections never change", marked_while_open)
+    proved require kept_marked_while_open
 
     // A request may break this one, so it has a message, which is sent with a 409.
     within_quota = marks.all_changes(before.marks, ((book, round, _), _, _) => {
