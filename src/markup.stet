@@ -109,7 +109,6 @@ pub fn Markup.is_settled(self) -> Bool {
   claim result == are_apart(@standing())
 
   ordered = @in_reading_order()
-  proof permutation_all_pairs(ordered, @standing(), (a, b) => not a.range().overlaps(b.range()))
   for i in 1..ordered.size {
     invariant are_apart(ordered[..min(i, ordered.size)])
 
