@@ -103,6 +103,14 @@ pub fn State.markup(self, reader: Reader, round: Int) -> Markup? {
   }
 }
 
+// The rules and the routes both call `markup`, so they'd agree on a release that overlooked a mark.
+pub proof fn markup_misses_no_mark(state: State, reader: Reader, round: Int, id: Text) {
+  claim if state.markup(reader, round) is some(found)
+      and state.marks.row((reader.owner, round, id)) is some(row) {
+    any mark in found.marks { row.read(reader) == mark }
+  }
+}
+
 pub State is saved_state.Stored {
   // A token may be revoked while a request that used it is waiting to write.
   fn check_caller(self, user: saved_state.AppUser, _now: Moment) {
