@@ -11,14 +11,14 @@ import ./state { Book, Line, Proof, publisher_rank, Role, State }
 
 pub type Action = see_money | see_marks | upload | mark | alter | rule
 
-table may(role: Role, action: Action) -> Bool {
-  :publisher or :author or :editor | :see_money                 => true
-  :publisher or :author or :proofreader or :editor | :see_marks => true
-  :editor or :typesetter           | :upload                    => true
-  :author or :proofreader          | :mark                      => true
-  :author                          | :alter                     => true
-  :editor                          | :rule                      => true
-  _                                | _                          => false
+table may(action: Action, role: Role) -> Bool {
+  :see_money | :publisher or :author or :editor => true
+  :see_marks | :publisher or :author or :proofreader or :editor => true
+  :upload    | :editor or :typesetter           => true
+  :mark      | :author or :proofreader          => true
+  :alter     | :author                          => true
+  :rule      | :editor                          => true
+  _          | _                                => false
 }
 
 // Who is asking, and about which book.
@@ -52,7 +52,7 @@ fn not_allowed() -> error.Error {
 }
 
 pub fn Viewer.permit(self, action: Action) {
-  if not may(@role, action) { fail not_allowed() }
+  if not may(action, @role) { fail not_allowed() }
 }
 
 pub fn Viewer.book(self) -> Str { @reader.owner }
@@ -66,7 +66,7 @@ pub fn cover(state: State, viewer: Viewer) -> Cover {
 
   stored = state.books.get(viewer.book()) else panic("a viewer's book exists")
   Book { title, contract } = stored.read(viewer.reader) else panic("a book owns its own row")
-  Cover { title, contract: if may(viewer.role, :see_money) { contract } else { none } }
+  Cover { title, contract: if may(:see_money, viewer.role) { contract } else { none } }
 }
 
 pub fn contract(state: State, viewer: Viewer) -> Contract {
