@@ -55,7 +55,11 @@ pub fn main() {
   host = settings.host("HOST") else "127.0.0.1"
   port = settings.port("PORT") else 8080
   publisher = config.token_from_env("PUBLISHER_TOKEN", "publisher")
-  http_config = http.Config { max_body: 128 << 10, staff_role: publisher_rank }
+  http_config = http.Config {
+    max_body: 128 << 10,
+    staff_role: publisher_rank,
+    logged_params: ["book", "round", "id", "person"],  // so that the log shows who ruled on what
+  }
 
   // Check the settings first, since opening the data may upgrade it, and that can't be undone.
   http_config.validate(host)
