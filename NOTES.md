@@ -15,3 +15,16 @@
 5. Only a book's editor rules on a mark, reclassifies it or releases a proof.
 6. The text under a mark, and the contract behind a bill, never change.
 7. Nobody sees or changes a book that they don't work on, apart from the publisher.
+
+## Other rules
+- A book with several authors has one allowance and one bill, which they share.
+- An approved alteration is on the bill at once, even before the release, and comes off it if the editor then rejects it.
+- Approving one side of an overlap doesn't reject the other. The editor rejects each loser, or its maker withdraws it.
+- A mark can't be edited. Its maker withdraws it and marks again, and a withdrawn mark is gone.
+- A mark may leave the text as it is, so that its note can ask for something else, such as italics.
+- To take in the last line's break, a range may end at offset 0 of the line after it.
+- A person who loses their seat, or changes role, leaves their marks as they were.
+- Books, proofs and people are never deleted, and a release can't be undone. To replace a wrong proof, release it and upload another.
+- A price has at most two decimal places, is at most 1,000,000, and is in the publisher's one currency.
+- A book has at most 50 rounds. A proof has at most 100,000 lines of 1,000 characters, 16 MiB in all, and 20,000 marks.
+- A replacement has at most 5,000 characters, a note 1,000, and a name or a title 300.
