@@ -69,3 +69,17 @@ test "someone who has lost their seat can't reach anything in the book" with sce
     expect leaver.client.delete(path).status() == 404
   })
 }
+
+// The first test reports that it can't try these two routes in full.
+test "another book's people can't see a proof's overlaps, or release it" with scenarios {
+  with_server(() => {
+    (moby, emma) = (open_book("moby"), open_book("emma"))
+    proof = moby.upload(["Call me"])
+    for client in [emma.editor, emma.author, emma.proofreader, emma.typesetter] {
+      expect client.get("{proof}/overlaps").status() == 404
+      expect release(client, proof).status() == 404
+    }
+
+    expect release(moby.editor, proof).status() == 200
+  })
+}
