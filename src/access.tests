@@ -1,16 +1,22 @@
-// The first two tests find every route by themselves, including any that's added later.
+// The first three tests find every route by themselves, including any that's added later.
 import server/access_test { Customer }
 import server/request_search
 import server/scenarios
 import ./scenes {
-  add_mark, mark_body, open_book, publisher, reclassify, release, span, with_server,
+  add_mark, mark_body, open_book, publisher, reclassify, release, span, TestBook, with_server,
 }
 
 const round_routes = "/books/:book/proofs/:round"
 const editors_routes = "PUT POST {round_routes}/* except {round_routes}/marks"
 
-// A customer is one book, with the people who work on it.
-fn set_up_book(name: Str) -> Customer {
+const publishers_routes: List<Text> = [
+  "/people/*",
+  "POST /books",
+  "PUT DELETE /books/:book/people/:person",
+]
+
+// A book with one proof that's been released, and one whose marks overlap.
+fn busy_book(name: Str) -> TestBook {
   book = open_book(name)
   first = book.upload(["{name} first proof"])
   collected = add_mark(book.author, first, :fix, span(1, 0, 1, 4), "{name} collected")
@@ -20,10 +26,17 @@ fn set_up_book(name: Str) -> Customer {
   proof = book.upload(["{name} line one", "{name} line two"])
   _ = add_mark(book.author, proof, :alteration, span(1, 0, 1, 4), "{name} altered")
   _ = add_mark(book.proofreader, proof, :fix, span(1, 2, 2, 0), "{name} fixed")
+  _ = book.editor.get("{proof}/overlaps")  // Or the access test would only try the first proof's.
+  book
+}
+
+// A customer is one book, with the people who work on it.
+fn set_up_book(name: Str) -> Customer {
+  book = busy_book(name)
   Customer {
     people: [book.editor, book.author, book.proofreader, book.typesetter],
     staff: [publisher()],
-    staff_only: ["/people/*", "POST /books", "PUT DELETE /books/:book/people/:person"],
+    staff_only: publishers_routes,
     refused: [
       (book.typesetter, "{round_routes}/* except {round_routes}/lines {round_routes}/corrections"),
       (book.typesetter, "/books/:book/bill"),
@@ -37,6 +50,35 @@ fn set_up_book(name: Str) -> Customer {
 test "each route keeps books apart" with scenarios {
   set_time_limit(5m)
   access_test.run(with_server, set_up_book)
+}
+
+// An editor and an author who lose their seats, and an editor whose token is revoked.
+fn set_up_leavers(name: Str) -> Customer {
+  book = busy_book(name)
+  (editor, author) =
+    (book.seat("{name}-old-editor", :editor), book.seat("{name}-coauthor", :author))
+  revoked = book.seat("{name}-revoked", :editor)
+  _ = add_mark(author.client, "{book.path}/proofs/2", :fix, span(2, 0, 2, 4), "{name} left behind")
+  Customer {
+    people: [book.editor, book.author, book.proofreader, book.typesetter],
+    leavers: [
+      (editor.client, publisher().new_request("DELETE", "{book.path}/people/{editor.id}", "")),
+      (author.client, publisher().new_request("DELETE", "{book.path}/people/{author.id}", "")),
+      (revoked.client, publisher().new_request("DELETE", "/people/{revoked.id}/token", "")),
+    ],
+  }
+}
+
+// This can't be part of the first test. Once there's `staff`, that runs in two halves and tries
+// each leaver in both, and it stops in the half for staff's routes, none of which a leaver could
+// ever use.
+test "no route works for someone who has left" with scenarios {
+  set_time_limit(5m)
+  access_test.run(
+    with_server,
+    set_up_leavers,
+    publishers_routes.map(routes => access_test.Exception.untested(routes)),
+  )
 }
 
 test "no sequence of requests breaks a rule" (seed: request_search.Seed) with scenarios {
@@ -70,7 +112,7 @@ test "someone who has lost their seat can't reach anything in the book" with sce
   })
 }
 
-// The first test reports that it can't try these two routes in full.
+// The first test reports that it can't try a release in full, since that only works once.
 test "another book's people can't see a proof's overlaps, or release it" with scenarios {
   with_server(() => {
     (moby, emma) = (open_book("moby"), open_book("emma"))
