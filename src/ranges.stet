@@ -7,6 +7,9 @@ pub type LineNumber = Size where it >= 1
 pub data Position { line: LineNumber, offset: Size }
 
 pub fn Position.is_before(self, other: Position) -> Bool {
+  // The claims about ranges all rest on this order.
+  claim result == ((@line, @offset) < (other.line, other.offset))
+
   @line < other.line or (@line == other.line and @offset < other.offset)
 }
 
@@ -18,6 +21,14 @@ pub Range is Json
 // Whether the range has the character that follows `at`.
 spec fn Range.covers(self, at: Position) -> Bool { not at.is_before(@from) and at.is_before(@to) }
 
+spec fn Range.is_insertion(self) -> Bool { @from == @to }
+
+// Whether it inserts between two of the other's characters, or just where the other inserts.
+spec fn Range.inserts_in(self, other: Range) -> Bool {
+  is_inside = other.covers(@from) and other.from != @from
+  @is_insertion() and (is_inside or (other.is_insertion() and other.from == @from))
+}
+
 // Whether the two can't both be applied. Ranges that only meet at their ends can.
 pub fn Range.overlaps(self, other: Range) -> Bool {
   // No character can be given two replacements.
@@ -25,13 +36,22 @@ pub fn Range.overlaps(self, other: Range) -> Bool {
     if @covers(at) and other.covers(at) { result }
   }
 
-  // Ranges that share no character only overlap if one of them is an insertion.
-  claim if result and @from != @to and other.from != other.to {
+  // Nor can text be inserted in a place that's being replaced, or where other text is inserted.
+  claim if @inserts_in(other) or other.inserts_in(self) { result }
+
+  // Nothing else is an overlap. If they share a character, the later one starts with one.
+  claim if result and not @inserts_in(other) and not other.inserts_in(self) {
     (@covers(other.from) and other.covers(other.from)) or (@covers(@from) and other.covers(@from))
   }
 
   // Two insertions in one place are equal ranges, and nothing says which of them would go first.
   self == other or (@from.is_before(other.to) and other.from.is_before(@to))
+}
+
+// The harm, without the rule: if two ranges don't overlap, then one of them comes wholly first, and
+// only one does. So a typesetter never has to choose the order of two corrections.
+pub proof fn ranges_apart_have_one_order(a: Range, b: Range) {
+  claim if not a.overlaps(b) { b.from.is_before(a.to) != a.from.is_before(b.to) }
 }
 
 // The order of the text, in which an insertion goes before a range that starts where it is.
