@@ -1,4 +1,6 @@
 // The marks on a proof, which of them overlap, and which go to the typesetter.
+part overlaps
+
 import json { Json }
 import ./ranges { Range }
 
@@ -37,7 +39,11 @@ pub data Mark {
 pub fn Mark.range(self) -> Range { @proposal.range }
 
 // A mark stands unless an editor has rejected it.
-pub fn Mark.stands(self) -> Bool { @ruling?.verdict != :rejected }
+pub fn Mark.stands(self) -> Bool {
+  claim result == not (@ruling is some(ruling) and ruling.verdict is :rejected)
+
+  @ruling?.verdict != :rejected
+}
 
 pub type Status = pending | approved | rejected
 pub Status is Json
@@ -71,37 +77,21 @@ spec fn are_apart(marks: [Mark]) -> Bool {
   }
 }
 
+spec fn are_in_order(marks: [Mark]) -> Bool {
+  every i in 0..marks.size {
+    every j in i + 1..marks.size { not marks[j].range().sorts_before(marks[i].range()) }
+  }
+}
+
 // The marks that stand, in the order of the text.
 fn Markup.in_reading_order(self) -> List<Mark> {
   claim is_permutation(result, @standing())
-  claim every i in 0..result.size {
-    every j in i + 1..result.size { not result[j].range().sorts_before(result[i].range()) }
-  }
+  claim are_in_order(result)
 
   @marks.filter(mark => mark.stands()).sorted_by(mark => {
     Range { from, to } = mark.range()
     (from.line, from.offset, to.line, to.offset)
   })
-}
-
-// The ids of marks that overlap each other, directly or through others, and the text that they
-// span.
-pub data Overlap { range: Range, marks: List<Text> }
-
-// What the editors still have to settle, in the order of the text.
-pub fn Markup.overlaps(self) -> List<Overlap> {
-  var groups = List<Overlap>()
-  for mark in @in_reading_order() {
-    range = mark.range()
-    if edit groups.last() is some(group) and group.range.overlaps(range) {
-      group.marks.push(mark.id)
-      if group.range.to.is_before(range.to) { group.range.to = range.to }
-    } else {
-      groups.push(Overlap { range, marks: [mark.id] })
-    }
-  }
-
-  groups.filter(group => group.marks.size > 1)
 }
 
 // Whether the proof is fit to release, because no two marks that stand overlap.
