@@ -131,6 +131,12 @@ pub State is saved_state.Stored {
       tx.keeps_rule("only the publisher manages people, books and seats", staffed_by_right)
     proved require kept_staffed_by_right
 
+    by_insider = proofs.all_changes(before.proofs, (key, _, _) => before.admits(tx, key.0))
+      and texts.all_changes(before.texts, (key, _, _) => before.admits(tx, key.0))
+      and marks.all_changes(before.marks, (key, _, _) => before.admits(tx, key.0))
+    kept_by_insider = tx.keeps_rule("nobody changes a book that they don't work on", by_insider)
+    proved require kept_by_insider
+
     same_contracts = books.all_old_rows(before.books, _ => false)
     kept_same_contracts = tx.keeps_rule("a contract never changes", same_contracts)
     proved require kept_same_contracts
@@ -138,6 +144,15 @@ pub State is saved_state.Stored {
     same_texts = texts.all_old_rows(before.texts, _ => false)
     kept_same_texts = tx.keeps_rule("a proof's text never changes", same_texts)
     proved require kept_same_texts
+
+    // So only someone who may upload a proof can add a text.
+    uploaded_together = texts.all_changes(
+      before.texts,
+      (key, _, _) => proofs.has(key) and not before.proofs.has(key),
+    ) and proofs.all_changes(before.proofs, (key, was, _) => was is not none or texts.has(key))
+    kept_uploaded_together =
+      tx.keeps_rule("a proof and its text are added together", uploaded_together)
+    proved require kept_uploaded_together
 
     proofs_by_right = proofs.all_changes(before.proofs, ((book, _), old_row, new_row) => {
       reader = private_rows.read_as(book)
@@ -189,6 +204,8 @@ pub State is saved_state.Stored {
     )
   }
 }
+
+fn State.admits(self, tx: Tx, book: Str) -> Bool { @role_in(book, tx.user_id, tx.role) is not none }
 
 fn opened<T: Copy + Owned>(row: Private<T>?, reader: Reader) -> T? {
   stored = try row

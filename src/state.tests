@@ -66,6 +66,16 @@ test "only a book's typesetter or editor uploads a proof" {
   expect allows(staffed(), role.name, upload) == (role is :typesetter | :editor)
 }
 
+test "a proof and its text are added together" {
+  user = each(Role.all).name
+  expect not allows(staffed(), user, state => put_text(edit state, "Call me Ahab."))
+  expect not allows(staffed(), user, state => put_proof(edit state, false))
+
+  var without_text = staffed()
+  put_proof(edit without_text, false)
+  expect not allows(without_text, user, state => put_text(edit state, "Call me Ahab."))
+}
+
 test "a proof's text never changes" {
   expect not allows(in_proof(), each(Role.all).name, state => put_text(edit state, "Call me Ahab."))
 }
@@ -121,6 +131,13 @@ test "only its maker removes a mark, and nobody rewords it" {
   expect not allows(marked(), role.name, state => put_mark(edit state, mark))
 }
 
+test "someone who has lost their seat can't remove their mark" {
+  var before = marked()
+  before.seats.remove(("moby", "author"))
+  before.seats.put(("emma", "author"), :author)
+  expect not allows(before, "author", state => state.marks.remove(("moby", 1, "m1")))
+}
+
 test "a proof has at most 20,000 marks" {
   var nearly_full = in_proof()
   for i in 1..20_000 { put_mark(edit nearly_full, new_mark(:author, "{i}")) }
@@ -166,7 +183,11 @@ fn released() -> State {
 test "only an editor releases a proof, and that's final" {
   role = each(Role.all)
   expect allows(marked(), role.name, state => put_proof(edit state, true)) == (role is :editor)
-  expect not allows(staffed(), role.name, state => put_proof(edit state, true))
+  expect not allows(staffed(), role.name, state => {
+    upload(edit state)
+    put_proof(edit state, true)
+  })
+
   expect not allows(released(), role.name, state => put_proof(edit state, false))
   expect not allows(released(), role.name, state => state.proofs.remove(("moby", 1)))
 }
