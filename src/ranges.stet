@@ -71,7 +71,22 @@ pub fn Range.last_line(self) -> Int {
   if @to.offset == 0 and @to.line > @from.line { @to.line - 1 } else { @to.line }
 }
 
+// Whether a character of the proof follows `at`, counting each line's break.
+spec fn has_character(lines: [Text], at: Position) -> Bool {
+  at.line <= lines.size and at.offset <= lines[at.line - 1].char_count()
+}
+
 pub fn Range.fits(self, lines: [Text]) -> Bool {
+  // It starts at one of the proof's characters, and ends at one or just after the last.
+  claim result
+    == (has_character(lines, @from)
+      and (has_character(lines, @to) or (@to.line, @to.offset) == (lines.size + 1, 0)))
+
+  // So an author can't be charged for a line that the proof doesn't have.
+  claim every line: Int {
+    if result and @touches(line) { 1 <= line <= lines.size }
+  }
+
   ends_with_proof = @to.line == lines.size + 1 and @to.offset == 0
   is_in(lines, @from) and (is_in(lines, @to) or ends_with_proof)
 }

@@ -6,6 +6,7 @@ import server/saved_state { Tx }
 import server/store
 import ./billing { Contract }
 import ./markup { Mark, Markup }
+import ./ranges { Range }
 
 // The role that sign-in gives the publisher. Everyone else has 0.
 pub const publisher_rank = 1
@@ -192,6 +193,16 @@ pub State is saved_state.Stored {
       tx.keeps_rule("a released proof's corrections never change", marked_while_open)
     proved require kept_marked_while_open
 
+    // A mark's range never changes, and nor does the text, so it's only tested when it's added.
+    marked_in_text = marks.all_changes(before.marks, ((book, round, _), old_row, new_row) => {
+      reader = private_rows.read_as(book)
+      mark = opened(new_row, reader) else return true
+      old_row is not none or after.has_text_at(reader, round, mark.range())
+    })
+
+    kept_marked_in_text = tx.keeps_rule("a mark lies within its proof's text", marked_in_text)
+    proved require kept_marked_in_text
+
     // A request may break this one, so it has a message, which is sent with a 409.
     within_quota = marks.all_changes(before.marks, ((book, round, _), _, _) => {
       marks.count_under((book, round)) <= max_marks_per_proof
@@ -206,6 +217,14 @@ pub State is saved_state.Stored {
 }
 
 fn State.admits(self, tx: Tx, book: Str) -> Bool { @role_in(book, tx.user_id, tx.role) is not none }
+
+// This doesn't use `opened`, which would copy all of the text.
+fn State.has_text_at(self, reader: Reader, round: Int, range: Range) -> Bool {
+  @texts.read(
+    (reader.owner, round),
+    row => row.read(reader) is some(text) and range.fits(text.lines),
+  ) == true
+}
 
 fn opened<T: Copy + Owned>(row: Private<T>?, reader: Reader) -> T? {
   stored = try row

@@ -115,6 +115,24 @@ test "only authors and proofreaders add marks, each in their own name" {
   expect is_allowed == (role == maker and role is :author | :proofreader)
 }
 
+test "a mark lies within its proof's text" {
+  for (line, offset, fits) in [
+    (1, 16, true),
+    (2, 0, true),
+    (1, 17, false),
+    (2, 1, false),
+    (3, 0, false),
+  ] {
+    var mark = new_mark(:author)
+    mark.proposal.edit_value(proposal => proposal.range.to = ranges.Position { line, offset })
+    expect allows(in_proof(), "author", state => put_mark(edit state, mark)) == fits
+  }
+
+  var without_text = staffed()
+  put_proof(edit without_text, false)
+  expect not allows(without_text, "author", state => put_mark(edit state, new_mark(:author)))
+}
+
 test "a proofreader's mark can't pass for the author's" {
   var mark = new_mark(:proofreader)
   mark.proposal.edit_value(proposal => proposal.is_by_author = true)
