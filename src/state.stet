@@ -1,4 +1,6 @@
 // The stored data, and the rules that every change to it has to follow.
+part mark_table
+
 import error
 import json { Json }
 import server/private_rows { Private, Reader }
@@ -91,25 +93,32 @@ pub fn State.role_in(self, book: Str, person: Str, rank: Int) -> Role? {
 
 // The rounds of a book's proofs, from first to last.
 pub fn State.rounds(self, book: Str) -> List<Int> {
+  claim every round: Int {
+    result.has(round) == (@proofs.row((book, round)) is not none)
+  }
+
+  claim every i in 0..result.size {
+    every j in i + 1..result.size { result[i] < result[j] }
+  }
+
   @proofs.all().under(book).keys().map(key => key.1)
 }
 
 // All of the marks on one proof of the reader's book, or none if it has no such round.
 pub fn State.markup(self, reader: Reader, round: Int) -> Markup? {
-  proof = try opened(@proofs.get((reader.owner, round)), reader)
-  rows = @marks.all().under((reader.owner, round)).values()
-  Markup {
-    marks: rows.map(row => row.read(reader) else panic("a book owns its marks")),
-    is_released: proof.is_released(),
+  // The rules and the routes both call this, so they'd agree on a mistake in it.
+  claim (result is none) == (@proofs.row((reader.owner, round)) is none)
+  claim if result is some(found) {
+    found.is_released == @is_released(reader, round)
+      and are_all_of(found.marks, @marks, reader, round)
   }
+
+  proof = try opened(@proofs.get((reader.owner, round)), reader)
+  Markup { marks: gather(@marks, reader, round), is_released: proof.is_released() }
 }
 
-// The rules and the routes both call `markup`, so they'd agree on a release that overlooked a mark.
-pub proof fn markup_misses_no_mark(state: State, reader: Reader, round: Int, id: Text) {
-  claim if state.markup(reader, round) is some(found)
-      and state.marks.row((reader.owner, round, id)) is some(row) {
-    any mark in found.marks { row.read(reader) == mark }
-  }
+pub spec fn State.is_released(self, reader: Reader, round: Int) -> Bool {
+  @proofs.row((reader.owner, round))?.read(reader) is some(proof) and proof.release is not none
 }
 
 pub State is saved_state.Stored {

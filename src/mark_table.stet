@@ -1,0 +1,58 @@
+// The table of marks, and gathering one proof's marks from it.
+part of state
+
+pub type MarkTable = store.Table<(Text, Int, Text), Private<Mark>>
+
+pub spec fn mark_at(table: MarkTable, reader: Reader, round: Int, id: Str) -> Mark? {
+  table.row((reader.owner, round, id))?.read(reader)
+}
+
+// A rule on the stored data keeps this true.
+spec fn has_true_ids(table: MarkTable, reader: Reader, round: Int) -> Bool {
+  every id: Text {
+    if mark_at(table, reader, round, id) is some(mark) { mark.id == id }
+  }
+}
+
+// Whether `marks` misses none of the proof's marks, has no others, and has none twice.
+pub spec fn are_all_of(marks: [Mark], table: MarkTable, reader: Reader, round: Int) -> Bool {
+  misses_none = every id: Text {
+    if table.row((reader.owner, round, id)) is some(row) {
+      any mark in marks { row.read(reader) == mark }
+    }
+  }
+
+  has_no_others = every mark in marks {
+    any id: Text { mark_at(table, reader, round, id) == mark }
+  }
+
+  has_none_twice = not has_true_ids(table, reader, round) or marks.all_distinct(mark => mark.id)
+  misses_none and has_no_others and has_none_twice
+}
+
+// This is given just the table, so that a proof knows that no change to another one affects it.
+fn gather(table: MarkTable, reader: Reader, round: Int) -> List<Mark> {
+  claim are_all_of(result, table, reader, round)
+
+  var marks = List<Mark>()
+  spec var ids = List<Text>()
+  for row in table.all().under((reader.owner, round)) {
+    invariant ids.size == marks.size
+    invariant every i in 0..ids.size { mark_at(table, reader, round, ids[i]) == marks[i] }
+    invariant every i in 0..ids.size { not _rest.rows_left().has((reader.owner, round, ids[i])) }
+    invariant every i in 0..ids.size {
+      every j in i + 1..ids.size { ids[i] != ids[j] }
+    }
+
+    invariant every id: Text {
+      if table.row((reader.owner, round, id)) is not none {
+        ids.has(id) or _rest.rows_left().has((reader.owner, round, id))
+      }
+    }
+
+    marks.push(row.read(stored => copy (stored.read(reader) else panic("a book owns its marks"))))
+    spec ids = ids + [row.key().2]
+  }
+
+  marks
+}
