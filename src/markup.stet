@@ -45,6 +45,8 @@ pub fn Mark.stands(self) -> Bool {
   @ruling?.verdict != :rejected
 }
 
+pub fn Mark.is_ruled_approved(self) -> Bool { @ruling?.verdict == :approved }
+
 pub type Status = pending | approved | rejected
 pub Status is Json
 
@@ -63,9 +65,7 @@ pub data Markup { marks: List<Mark>, is_released: Bool }
 
 pub fn Markup.has_approved_rival(self, mark: Mark) -> Bool {
   @marks.any(other => {
-    other.id != mark.id
-      and other.ruling?.verdict == :approved
-      and other.range().overlaps(mark.range())
+    other.id != mark.id and other.is_ruled_approved() and other.range().overlaps(mark.range())
   })
 }
 

@@ -212,6 +212,28 @@ pub State is saved_state.Stored {
     kept_marked_in_text = tx.keeps_rule("a mark lies within its proof's text", marked_in_text)
     proved require kept_marked_in_text
 
+    // Rivals are told apart by their ids.
+    under_own_id = marks.all_changes(before.marks, ((book, _, id), old_row, new_row) => {
+      reader = private_rows.read_as(book)
+      mark = opened(new_row, reader) else return true
+      mark.id == (opened(old_row, reader)?.id else id)
+    })
+
+    kept_under_own_id = tx.keeps_rule("a mark is stored under its own id", under_own_id)
+    proved require kept_under_own_id
+
+    approved_alone = marks.all_changes(before.marks, ((book, round, _), old_row, new_row) => {
+      reader = private_rows.read_as(book)
+      mark = opened(new_row, reader) else return true
+      not mark.is_ruled_approved()
+        or opened(old_row, reader)?.is_ruled_approved() == true
+        or after.markup(reader, round)?.has_approved_rival(mark) == false
+    })
+
+    kept_approved_alone =
+      tx.keeps_rule("two marks that overlap aren't both approved", approved_alone)
+    proved require kept_approved_alone
+
     // A request may break this one, so it has a message, which is sent with a 409.
     within_quota = marks.all_changes(before.marks, ((book, round, _), _, _) => {
       marks.count_under((book, round)) <= max_marks_per_proof

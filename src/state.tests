@@ -186,6 +186,26 @@ test "only an editor rules on a mark, and then its maker can't remove it" {
   expect not allows(before, role.name, state => state.marks.remove(("moby", 1, "m1")))
 }
 
+test "a mark is stored under its own id" {
+  stray = Private("moby", new_mark(:author, "m2"))
+  expect not allows(in_proof(), "author", state => state.marks.put(("moby", 1, "m1"), stray))
+  expect not allows(marked(), "editor", state => state.marks.put(("moby", 1, "m1"), stray))
+}
+
+test "two marks that overlap aren't both approved" {
+  (first, second) = (each(markup.Verdict.all), each(markup.Verdict.all))
+  is_allowed = first is :rejected or second is :rejected
+  var before = marked()
+  put_mark(edit before, new_mark(:author, "m2"))
+  expect is_allowed == allows(before, "editor", state => {
+    put_mark(edit state, ruled(first))
+    put_mark(edit state, ruled(second, "m2"))
+  })
+
+  put_mark(edit before, ruled(first))
+  expect is_allowed == allows(before, "editor", state => put_mark(edit state, ruled(second, "m2")))
+}
+
 fn put_proof(edit state: State, is_released: Bool) {
   at = Moment.epoch()
   release: Release? = if is_released { Release { editor: "editor", at } } else { none }
