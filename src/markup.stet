@@ -69,9 +69,9 @@ pub fn Markup.has_approved_rival(self, mark: Mark) -> Bool {
   })
 }
 
-spec fn Markup.standing(self) -> [Mark] { @marks.filter(mark => mark.stands()) }
+pub spec fn Markup.standing(self) -> [Mark] { @marks.filter(mark => mark.stands()) }
 
-spec fn are_apart(marks: [Mark]) -> Bool {
+pub spec fn are_apart(marks: [Mark]) -> Bool {
   every i in 0..marks.size {
     every j in 0..marks.size { i == j or not marks[i].range().overlaps(marks[j].range()) }
   }

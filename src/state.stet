@@ -1,5 +1,5 @@
 // The stored data, and the rules that every change to it has to follow.
-part mark_table
+part mark_table, soundness
 
 import error
 import json { Json }
@@ -244,6 +244,11 @@ pub State is saved_state.Stored {
       within_quota,
       message: "This proof has too many marks.",
     )
+
+    // This leaves out the tests that break a rule on purpose. No route may skip it (package.stet).
+    if not tx.skips_proof {
+      proved require if before.is_sound() { after.is_sound() }
+    }
   }
 }
 

@@ -1,0 +1,69 @@
+// The rules judge one change at a time. This proves what they add up to, after any number of
+// changes: no two approved marks overlap, so no two corrections do.
+part of state
+
+// The mark, if it's been approved by an editor's ruling or by the release of its proof.
+pub spec fn State.approved_at(self, reader: Reader, round: Int, id: Str) -> Mark? {
+  mark = try mark_at(@marks, reader, round, id)
+  is_approved = if mark.ruling is some(ruling) {
+    ruling.verdict is :approved
+  } else {
+    @is_released(reader, round)
+  }
+
+  if is_approved { mark } else { none }
+}
+
+spec fn State.are_approved_apart(self, reader: Reader, round: Int) -> Bool {
+  every a: Text {
+    every b: Text {
+      if a != b
+          and @approved_at(reader, round, a) is some(first)
+          and @approved_at(reader, round, b) is some(second) {
+        not first.range().overlaps(second.range())
+      }
+    }
+  }
+}
+
+// The last line of `State.rules` has every change keep this true.
+pub spec fn State.is_sound(self) -> Bool {
+  every reader: Reader {
+    every round: Int {
+      has_true_ids(@marks, reader, round) and @are_approved_apart(reader, round)
+    }
+  }
+}
+
+pub proof fn new_state_is_sound() { claim State {}.is_sound() }
+
+pub proof fn corrections_never_overlap(state: State, reader: Reader, round: Int) {
+  require state.is_sound()
+
+  claim if state.markup(reader, round) is some(found) and found.corrections() is some(collected) {
+    markup.are_apart(collected)
+  }
+
+  if state.markup(reader, round) is some(found) and found.is_released {
+    marks = found.marks
+    prove has_true_ids(state.marks, reader, round) and state.are_approved_apart(reader, round)
+    prove every mark in marks { mark_at(state.marks, reader, round, mark.id) == mark }
+    prove every mark in marks {
+      if mark.stands() { state.approved_at(reader, round, mark.id) == mark }
+    }
+
+    prove every i in 0..marks.size {
+      every j in 0..marks.size { i == j or marks[i].id != marks[j].id }
+    }
+
+    prove every i in 0..marks.size {
+      every j in 0..marks.size {
+        if i != j and marks[i].stands() and marks[j].stands() {
+          not marks[i].range().overlaps(marks[j].range())
+        }
+      }
+    }
+
+    prove markup.are_apart(found.standing())
+  }
+}
