@@ -1,16 +1,17 @@
 // What a book's author owes so far.
 import json { Json }
 import server/http { Request, SignedIn }
+import server/private_rows
 import server/verbs { Verbs }
-import ./access
+import ./access { Viewer }
 import ./billing { Contract, Money }
-import ./state { database }
+import ./state { database, State }
 
 pub fn add_routes(edit router: http.Router<Text>) { router.read("GET /books/:book/bill", show) }
 
-data RoundView { round: Int, altered_lines: Size }
+pub data RoundView { round: Int, altered_lines: Size }
 
-data BillView {
+pub data BillView {
   title: Text,
   contract: Contract,
   rounds: List<RoundView>,
@@ -22,21 +23,76 @@ data BillView {
 
 BillView is Json
 
-// The bill is worked out from the marks each time, so there's no total to keep in step with them.
 fn show(caller: SignedIn<Text>, request: Request, book: Str) -> BillView {
-  database.read(request, state => {
-    viewer = access.viewer_for(state, caller, book)
-    contract = access.contract(state, viewer)
-    rounds = state.rounds(book).map(round => {
-      RoundView {
-        round,
-        altered_lines: billing.altered_lines(access.markup(state, viewer, round)).size,
-      }
-    })
+  database.read(request, state => bill(state, caller, book))
+}
 
-    billing.Charge { altered_lines, free_lines_left, charged_lines, amount } =
-      contract.charge(rounds.map(round => round.altered_lines))
-    title = access.cover(state, viewer).title
-    BillView { title, contract, rounds, altered_lines, free_lines_left, charged_lines, amount }
-  })
+// The bill is worked out from the marks each time, so there's no total to keep in step with them.
+pub fn bill(state: State, caller: SignedIn<Text>, book: Str) -> BillView {
+  claim succeeds
+    == (state.role_in(book, caller.id, caller.role) is some(:publisher | :author | :editor))
+
+  // It has each of the book's rounds exactly once, with the lines that were altered in it.
+  claim if succeeds {
+    every round: Int {
+      result.rounds.any(it => it.round == round) == (state.proofs.row((book, round)) is not none)
+    }
+  }
+
+  claim if succeeds { result.rounds.all_distinct(it => it.round) }
+  claim if succeeds {
+    every it in result.rounds { is_true_count(state, book, it) }
+  }
+
+  // The author pays their own contract's price for each of those beyond its allowance.
+  claim if succeeds {
+    state.books.row(book)?.read(private_rows.read_as(book))?.contract == result.contract
+  }
+
+  claim if succeeds {
+    altered = result.rounds.sum(it => it.altered_lines)
+    result.altered_lines == altered
+      and result.free_lines_left == max(result.contract.free_lines - altered, 0)
+      and result.charged_lines == max(altered - result.contract.free_lines, 0)
+      and result.amount.units == result.charged_lines * result.contract.price_per_line.units
+  }
+
+  viewer = access.viewer_for(state, caller, book)
+  contract = access.contract(state, viewer)
+  rounds = state.rounds(book).map(round => round_view(state, viewer, round))
+  billing.Charge { altered_lines, free_lines_left, charged_lines, amount } =
+    contract.charge(rounds.map(round => round.altered_lines))
+  title = access.cover(state, viewer).title
+  BillView { title, contract, rounds, altered_lines, free_lines_left, charged_lines, amount }
+}
+
+fn round_view(state: State, viewer: Viewer, round: Int) -> RoundView {
+  claim if succeeds {
+    result.round == round and is_true_count(state, viewer.book(), result)
+  }
+
+  markup = access.markup(state, viewer, round)
+  lines = billing.altered_lines(markup)
+  prove every line: Int {
+    lines.has(line) == is_altered(state, viewer.book(), round, line)
+  }
+
+  RoundView { round, altered_lines: lines.size }
+}
+
+// Whether a stored alteration that's been approved touches the line.
+spec fn is_altered(state: State, book: Str, round: Int, line: Int) -> Bool {
+  any id: Text {
+    state.approved_at(private_rows.read_as(book), round, id) is some(mark)
+      and mark.kind is :alteration
+      and mark.range().touches(line)
+  }
+}
+
+// It counts a set, so a line counts once however many alterations touch it.
+spec fn is_true_count(state: State, book: Str, view: RoundView) -> Bool {
+  any lines: Set<Int> {
+    lines.size == view.altered_lines
+      and every line: Int { lines.has(line) == is_altered(state, book, view.round, line) }
+  }
 }
