@@ -31,10 +31,15 @@ pub data TestBook {
   typesetter: TestClient,
 }
 
-fn seat_in(path: Str, name: Str, role: Role) -> Worker {
-  worker = hire(name)
+pub fn give_seat(path: Str, worker: Worker, role: Role) -> TestClient {
   body = json.object().put("role", role.name).finish()
   expect publisher().put("{path}/people/{worker.id}", body).status() == 204
+  worker.client
+}
+
+fn seat_in(path: Str, name: Str, role: Role) -> Worker {
+  worker = hire(name)
+  _ = give_seat(path, worker, role)
   worker
 }
 
