@@ -19,7 +19,7 @@ pub fn add_routes(edit router: http.Router<Text>) {
 }
 
 data NewBook is Json { title: Name, contract: Contract }
-data BookView is Json { id: Text, title: Text, your_role: Role, contract: Contract? }
+pub data BookView is Json { id: Text, title: Text, your_role: Role, contract: Contract? }
 
 fn open(caller: Staff<Text>, request: Request, new: NewBook) -> Response {
   database.write(request, caller, (state, tx) => {
@@ -30,7 +30,9 @@ fn open(caller: Staff<Text>, request: Request, new: NewBook) -> Response {
   })
 }
 
-fn book_view(state: State, caller: SignedIn<Text>, id: Str) -> BookView {
+pub fn book_view(state: State, caller: SignedIn<Text>, id: Str) -> BookView {
+  claim if succeeds { result.id == id and is_view_of(result, state, caller) }
+
   viewer = access.viewer_for(state, caller, id)
   cover = access.cover(state, viewer)
   BookView { id, title: cover.title, your_role: viewer.role_in_book(), contract: cover.contract }
@@ -41,20 +43,42 @@ fn show(caller: SignedIn<Text>, request: Request, book: Str) -> BookView {
 }
 
 fn list(caller: SignedIn<Text>, request: Request, wanted: Wanted) -> Page<BookView> {
-  database.read(request, state => {
-    if access.sees_every_book(caller) {
-      books = state.books.all()
-      return paging.of(
-        books.page(wanted.from, wanted.limit, (id, _) => book_view(state, caller, id))
-      )
-    }
-
-    seats = state.seats.all_with_key(it => it.person, caller.id)
-    paging.of(seats.page(wanted.from, wanted.limit, ((id, _), _) => book_view(state, caller, id)))
-  })
+  database.read(request, state => page_of_books(state, caller, wanted))
 }
 
-data SeatView is Json { id: Text, name: Text, role: Role }
+pub fn page_of_books(state: State, caller: SignedIn<Text>, wanted: Wanted) -> Page<BookView> {
+  claim succeeds
+  claim if succeeds {
+    every item in result.items { is_view_of(item, state, caller) }
+  }
+
+  claim if succeeds {
+    result.items.map(item => item.id) == page_of_ids(state, caller, wanted).items
+  }
+
+  ids = page_of_ids(state, caller, wanted)
+  Page { items: ids.items.map(id => book_view(state, caller, id)), next: ids.next }
+}
+
+fn page_of_ids(state: State, caller: SignedIn<Text>, wanted: Wanted) -> Page<Text> {
+  if access.sees_every_book(caller) {
+    return paging.of(state.books.all().page(wanted.from, wanted.limit, (id, _) => copy id))
+  }
+
+  seats = state.seats.all_with_key(it => it.person, caller.id)
+  paging.of(seats.page(wanted.from, wanted.limit, ((id, _), _) => copy id))
+}
+
+// Whether it has the book's title, the caller's role, and the contract just if they may see that.
+spec fn is_view_of(view: BookView, state: State, caller: SignedIn<Text>) -> Bool {
+  book = state.books.row(view.id)?.read(private_rows.read_as(view.id)) else return false
+  sees_money = view.your_role is :publisher | :author | :editor
+  view.title == book.title
+    and state.role_in(view.id, caller.id, caller.role) == view.your_role
+    and if sees_money { view.contract == book.contract } else { view.contract is none }
+}
+
+pub data SeatView is Json { id: Text, name: Text, role: Role }
 
 fn list_seats(
   caller: SignedIn<Text>,
@@ -62,13 +86,20 @@ fn list_seats(
   book: Str,
   wanted: Wanted,
 ) -> Page<SeatView> {
-  database.read(request, state => {
-    seats = state.seats.all().under(access.viewer_for(state, caller, book).book())
-    paging.of(seats.page(wanted.from, wanted.limit, ((_, id), role) => {
-      person = state.people.get(id) else panic("people are never removed")
-      SeatView { id, name: person.name, role }
-    }))
-  })
+  database.read(request, state => page_of_seats(state, caller, book, wanted))
+}
+
+pub fn page_of_seats(
+  state: State,
+  caller: SignedIn<Text>,
+  book: Str,
+  wanted: Wanted,
+) -> Page<SeatView> {
+  seats = state.seats.all().under(access.viewer_for(state, caller, book).book())
+  paging.of(seats.page(wanted.from, wanted.limit, ((_, id), role) => {
+    person = state.people.get(id) else panic("people are never removed")
+    SeatView { id, name: person.name, role }
+  }))
 }
 
 data NewSeat is Json { role: SeatRole }

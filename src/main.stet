@@ -15,6 +15,7 @@ import ./bills
 import ./books
 import ./marks
 import ./people
+import ./privacy
 import ./proofs
 import ./releases
 import ./rulings

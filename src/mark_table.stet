@@ -33,6 +33,7 @@ pub spec fn are_all_of(marks: [Mark], table: MarkTable, reader: Reader, round: I
 // This is given just the table, so that a proof knows that no change to another one affects it.
 fn gather(table: MarkTable, reader: Reader, round: Int) -> List<Mark> {
   claim are_all_of(result, table, reader, round)
+  claim if has_true_ids(table, reader, round) { result.strictly_sorted((a, b) => a.id < b.id) }
 
   var marks = List<Mark>()
   spec var ids = List<Text>()
@@ -41,7 +42,13 @@ fn gather(table: MarkTable, reader: Reader, round: Int) -> List<Mark> {
     invariant every i in 0..ids.size { mark_at(table, reader, round, ids[i]) == marks[i] }
     invariant every i in 0..ids.size { not _rest.rows_left().has((reader.owner, round, ids[i])) }
     invariant every i in 0..ids.size {
-      every j in i + 1..ids.size { ids[i] != ids[j] }
+      every j in i + 1..ids.size { ids[i] < ids[j] }
+    }
+
+    invariant every i in 0..ids.size {
+      every id: Text {
+        if _rest.rows_left().has((reader.owner, round, id)) { ids[i] < id }
+      }
     }
 
     invariant every id: Text {
@@ -55,4 +62,26 @@ fn gather(table: MarkTable, reader: Reader, round: Int) -> List<Mark> {
   }
 
   marks
+}
+
+// A change to one proof's marks makes no difference to what's gathered from another.
+pub proof fn gathers_only_its_own(a: MarkTable, b: MarkTable, reader: Reader, round: Int) {
+  require every id: Text {
+    identical(a.row((reader.owner, round, id)), b.row((reader.owner, round, id)))
+  }
+
+  claim if has_true_ids(a, reader, round)
+      and gather(a, reader, round) returns first
+      and gather(b, reader, round) returns second {
+    identical(first, second)
+  }
+
+  if has_true_ids(a, reader, round)
+      and gather(a, reader, round) returns first
+      and gather(b, reader, round) returns second {
+    prove has_true_ids(b, reader, round)
+    prove every mark in first { second.has(mark) }
+    prove every mark in second { first.has(mark) }
+    same_members_sorted(first, second, (x, y) => x.id < y.id)
+  }
 }

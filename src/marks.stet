@@ -17,7 +17,7 @@ pub fn add_routes(edit router: http.Router<Text>) {
   router.write("DELETE /books/:book/proofs/:round/marks/:id", withdraw)
 }
 
-const excerpt_chars = 200
+pub const excerpt_chars = 200
 
 pub fn excerpt(state: State, viewer: Viewer, round: Int, range: Range) -> Text {
   access.read_lines(state, viewer, round, lines => range.excerpt(lines, excerpt_chars))
@@ -88,22 +88,32 @@ fn list(
   round: Int,
   wanted: Wanted,
 ) -> Page<MarkView> {
-  database.read(request, state => {
-    viewer = access.viewer_for(state, caller, book)
-    viewer.permit(:see_marks)
-    _ = access.proof(state, viewer, round)
-    rows = state.marks.all().under((book, round))
-    paging.of(rows.page(wanted.from, wanted.limit, ((_, _, id), _) => {
-      view(state, viewer, round, access.mark(state, viewer, round, id))
-    }))
-  })
+  database.read(request, state => page_of_marks(state, caller, book, round, wanted))
+}
+
+pub fn page_of_marks(
+  state: State,
+  caller: SignedIn<Text>,
+  book: Str,
+  round: Int,
+  wanted: Wanted,
+) -> Page<MarkView> {
+  viewer = access.viewer_for(state, caller, book)
+  viewer.permit(:see_marks)
+  _ = access.proof(state, viewer, round)
+  rows = state.marks.all().under((book, round))
+  paging.of(rows.page(wanted.from, wanted.limit, ((_, _, id), _) => {
+    view(state, viewer, round, access.mark(state, viewer, round, id))
+  }))
 }
 
 fn show(caller: SignedIn<Text>, request: Request, book: Str, round: Int, id: Str) -> MarkView {
-  database.read(request, state => {
-    viewer = access.viewer_for(state, caller, book)
-    view(state, viewer, round, access.mark(state, viewer, round, id))
-  })
+  database.read(request, state => one_mark(state, caller, book, round, id))
+}
+
+pub fn one_mark(state: State, caller: SignedIn<Text>, book: Str, round: Int, id: Str) -> MarkView {
+  viewer = access.viewer_for(state, caller, book)
+  view(state, viewer, round, access.mark(state, viewer, round, id))
 }
 
 fn withdraw(caller: SignedIn<Text>, request: Request, book: Str, round: Int, id: Str) -> Response {

@@ -6,7 +6,7 @@ import server/private_rows { Private }
 import server/verbs { Verbs }
 import ./access
 import ./paging { NumberedPage, WantedByNumber }
-import ./state { database, Lines, Proof, ProofText, Release }
+import ./state { database, Lines, Proof, ProofText, Release, State }
 
 pub fn add_routes(edit router: http.Router<Text>) {
   router.with(http.Options { max_body: 16 << 20, cpu: 5s }, group => {
@@ -51,18 +51,20 @@ fn upload(caller: SignedIn<Text>, request: Request, book: Str, new: NewProof) ->
   })
 }
 
-data ProofsView is Json { items: List<ProofView> }
+pub data ProofsView is Json { items: List<ProofView> }
 
 fn list(caller: SignedIn<Text>, request: Request, book: Str) -> ProofsView {
-  database.read(request, state => {
-    viewer = access.viewer_for(state, caller, book)
-    ProofsView {
-      items: state.rounds(book).map(round => view(round, access.proof(state, viewer, round))),
-    }
-  })
+  database.read(request, state => all_proofs(state, caller, book))
 }
 
-data LineView is Json { line: Int, text: Text }
+pub fn all_proofs(state: State, caller: SignedIn<Text>, book: Str) -> ProofsView {
+  viewer = access.viewer_for(state, caller, book)
+  ProofsView {
+    items: state.rounds(book).map(round => view(round, access.proof(state, viewer, round))),
+  }
+}
+
+pub data LineView is Json { line: Int, text: Text }
 
 fn list_lines(
   caller: SignedIn<Text>,
@@ -71,9 +73,17 @@ fn list_lines(
   round: Int,
   wanted: WantedByNumber,
 ) -> NumberedPage<LineView> {
-  database.read(request, state => {
-    access.read_lines(state, access.viewer_for(state, caller, book), round, lines => {
-      paging.by_number(lines.size, wanted, line => LineView { line, text: lines[line - 1] })
-    })
+  database.read(request, state => page_of_lines(state, caller, book, round, wanted))
+}
+
+pub fn page_of_lines(
+  state: State,
+  caller: SignedIn<Text>,
+  book: Str,
+  round: Int,
+  wanted: WantedByNumber,
+) -> NumberedPage<LineView> {
+  access.read_lines(state, access.viewer_for(state, caller, book), round, lines => {
+    paging.by_number(lines.size, wanted, line => LineView { line, text: lines[line - 1] })
   })
 }

@@ -6,11 +6,11 @@ import server/private_rows { Private }
 import server/verbs { Verbs }
 import ./access
 import ./marks
-import ./markup { Kind }
+import ./markup { Kind, Mark }
 import ./paging { NumberedPage, WantedByNumber }
 import ./proofs
 import ./ranges { Range }
-import ./state { database, Release }
+import ./state { database, Line, Release, State }
 
 pub fn add_routes(edit router: http.Router<Text>) {
   router.write("POST /books/:book/proofs/:round/release", release_proof)
@@ -34,7 +34,7 @@ fn release_proof(caller: SignedIn<Text>, request: Request, book: Str, round: Int
   })
 }
 
-data CorrectionView {
+pub data CorrectionView {
   id: Text,
   range: Range,
   excerpt: Text,
@@ -52,21 +52,37 @@ fn collect(
   round: Int,
   wanted: WantedByNumber,
 ) -> NumberedPage<CorrectionView> {
-  database.read(request, state => {
-    viewer = access.viewer_for(state, caller, book)
-    corrections = access.corrections(state, viewer, round)
-      else fail error.conflict("an editor hasn't released this proof yet", code: "still_open")
+  database.read(request, state => page_of_corrections(state, caller, book, round, wanted))
+}
 
-    paging.by_number(corrections.size, wanted, number => {
-      mark = corrections[number - 1]
-      CorrectionView {
-        id: mark.id,
-        range: mark.range(),
-        excerpt: marks.excerpt(state, viewer, round, mark.range()),
-        replacement: mark.proposal.replacement,
-        note: mark.proposal.note,
-        kind: mark.kind,
-      }
-    })
+pub fn page_of_corrections(
+  state: State,
+  caller: SignedIn<Text>,
+  book: Str,
+  round: Int,
+  wanted: WantedByNumber,
+) -> NumberedPage<CorrectionView> {
+  viewer = access.viewer_for(state, caller, book)
+  corrections = access.corrections(state, viewer, round)
+    else fail error.conflict("an editor hasn't released this proof yet", code: "still_open")
+
+  access.read_lines(state, viewer, round, lines => render(corrections, lines, wanted))
+}
+
+fn render(
+  corrections: [Mark],
+  lines: [Line],
+  wanted: WantedByNumber,
+) -> NumberedPage<CorrectionView> {
+  paging.by_number(corrections.size, wanted, number => {
+    mark = corrections[number - 1]
+    CorrectionView {
+      id: mark.id,
+      range: mark.range(),
+      excerpt: mark.range().excerpt(lines, marks.excerpt_chars),
+      replacement: mark.proposal.replacement,
+      note: mark.proposal.note,
+      kind: mark.kind,
+    }
   })
 }

@@ -8,7 +8,7 @@ import ./access
 import ./marks
 import ./markup { Kind, Note, Ruling, Verdict }
 import ./ranges { Range }
-import ./state { database }
+import ./state { database, State }
 
 pub fn add_routes(edit router: http.Router<Text>) {
   router.read("GET /books/:book/proofs/:round/overlaps", list_overlaps)
@@ -16,19 +16,21 @@ pub fn add_routes(edit router: http.Router<Text>) {
   router.write("PUT /books/:book/proofs/:round/marks/:id/kind", reclassify)
 }
 
-data OverlapView { range: Range, excerpt: Text, marks: List<Text> }
-data OverlapsView is Json { items: List<OverlapView> }
+pub data OverlapView { range: Range, excerpt: Text, marks: List<Text> }
+pub data OverlapsView is Json { items: List<OverlapView> }
 
 fn list_overlaps(caller: SignedIn<Text>, request: Request, book: Str, round: Int) -> OverlapsView {
-  database.read(request, state => {
-    viewer = access.viewer_for(state, caller, book)
-    items = access.markup(state, viewer, round).overlaps().map(overlap => {
-      excerpt = marks.excerpt(state, viewer, round, overlap.range)
-      OverlapView { range: overlap.range, excerpt, marks: overlap.marks }
-    })
+  database.read(request, state => all_overlaps(state, caller, book, round))
+}
 
-    OverlapsView { items }
+pub fn all_overlaps(state: State, caller: SignedIn<Text>, book: Str, round: Int) -> OverlapsView {
+  viewer = access.viewer_for(state, caller, book)
+  items = access.markup(state, viewer, round).overlaps().map(overlap => {
+    excerpt = marks.excerpt(state, viewer, round, overlap.range)
+    OverlapView { range: overlap.range, excerpt, marks: overlap.marks }
   })
+
+  OverlapsView { items }
 }
 
 data NewRuling is Json { verdict: Verdict, note: Note = "" }
