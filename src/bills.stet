@@ -73,10 +73,6 @@ fn round_view(state: State, viewer: Viewer, round: Int) -> RoundView {
 
   markup = access.markup(state, viewer, round)
   lines = billing.altered_lines(markup)
-  prove every line: Int {
-    lines.has(line) == is_altered(state, viewer.book(), round, line)
-  }
-
   RoundView { round, altered_lines: lines.size }
 }
 

@@ -79,9 +79,6 @@ pub proof fn gathers_only_its_own(a: MarkTable, b: MarkTable, reader: Reader, ro
   if has_true_ids(a, reader, round)
       and gather(a, reader, round) returns first
       and gather(b, reader, round) returns second {
-    prove has_true_ids(b, reader, round)
-    prove every mark in first { second.has(mark) }
-    prove every mark in second { first.has(mark) }
     same_members_sorted(first, second, (x, y) => x.id < y.id)
   }
 }

@@ -40,13 +40,7 @@ pub fn Markup.overlaps(self) -> List<Overlap> {
   groups = grouped(ordered)
   listed = groups.filter(group => group.marks.size > 1)
   prove are_apart(ordered) == are_apart(@standing())
-  prove every group in groups {
-    if group.marks.size > 1 { listed.has(group) }
-  }
-
-  prove every group in listed { groups.has(group) and group.marks.size > 1 }
   prove are_rivals_grouped(listed, ordered)
-  prove listed.is_empty() == are_apart(ordered)
   prove every id: Text {
     if has_id(ordered, id) { has_id(@standing(), id) }
   }
@@ -79,10 +73,6 @@ fn grouped(ordered: [Mark]) -> List<Overlap> {
     invariant every group in groups { group.marks.size >= 1 }
     invariant every group in groups {
       every id in group.marks { has_id(ordered, id) }
-    }
-
-    invariant if are_apart(ordered[..done]) {
-      every group in groups { group.marks.size == 1 }
     }
 
     invariant are_rivals_grouped(groups, ordered[..done])

@@ -113,6 +113,7 @@ pub fn contract_changes_no_reply(
     identical(a, b)
   }
 
+  // All of the routes together are too much for one search, so each gets its own.
   prove if get is :books(_) { identical(before, after) }
   prove if get is :book { identical(before, after) }
   prove if get is :seats(_) { identical(before, after) }

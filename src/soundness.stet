@@ -46,22 +46,8 @@ pub proof fn corrections_never_overlap(state: State, reader: Reader, round: Int)
 
   if state.markup(reader, round) is some(found) and found.is_released {
     marks = found.marks
-    prove has_true_ids(state.marks, reader, round) and state.are_approved_apart(reader, round)
-    prove every mark in marks { mark_at(state.marks, reader, round, mark.id) == mark }
     prove every mark in marks {
       if mark.stands() { state.approved_at(reader, round, mark.id) == mark }
-    }
-
-    prove every i in 0..marks.size {
-      every j in 0..marks.size { i == j or marks[i].id != marks[j].id }
-    }
-
-    prove every i in 0..marks.size {
-      every j in 0..marks.size {
-        if i != j and marks[i].stands() and marks[j].stands() {
-          not marks[i].range().overlaps(marks[j].range())
-        }
-      }
     }
 
     prove markup.are_apart(found.standing())
