@@ -107,6 +107,12 @@ fn Twins.withdraw(edit self, at: Int) {
 fn Twins.next_round(edit self) {
   live = @marks.filter(mark => mark.round == @round and mark.status != "rejected")
   has_clash = live.any(mark => live.any(other => mark.clashes_with(other)))
+  overlaps = @book.editor.get("{@proof(@round)}/overlaps")
+  for mark in @marks {
+    is_disputed = live.has(mark) and live.any(other => mark.clashes_with(other))
+    expect overlaps.contains(mark.id) == is_disputed
+  }
+
   expect release(@book.editor, @proof(@round)).status() == if has_clash { 409 } else { 200 }
   if has_clash { return }
 
