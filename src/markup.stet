@@ -111,6 +111,7 @@ pub fn Markup.is_settled(self) -> Bool {
 // What the typesetter collects, in the order of the text. There's nothing until the release.
 pub fn Markup.corrections(self) -> List<Mark>? {
   claim (result is not none) == @is_released
+  claim if result is some(collected) { are_in_order(collected) }
   claim if result is some(collected) {
     is_permutation(collected, @marks.filter(mark => mark.status(@is_released) is :approved))
   }

@@ -62,6 +62,27 @@ pub fn page_of_corrections(
   round: Int,
   wanted: WantedByNumber,
 ) -> NumberedPage<CorrectionView> {
+  spec reader = private_rows.read_as(book)
+
+  // Nothing is sent before the release, and then only approved marks, as they were made.
+  claim if succeeds { state.is_released(reader, round) }
+  claim if succeeds {
+    every item in result.items {
+      any id: Text {
+        state.approved_at(reader, round, id) is some(mark) and shows(item, mark)
+      }
+    }
+  }
+
+  // If they fit on one page, none is left out. `render` says how longer lists are split.
+  claim if succeeds and wanted.from == 1 and result.next is none {
+    every id: Text {
+      if state.approved_at(reader, round, id) is some(mark) {
+        any item in result.items { shows(item, mark) }
+      }
+    }
+  }
+
   viewer = access.viewer_for(state, caller, book)
   corrections = access.corrections(state, viewer, round)
     else fail error.conflict("an editor hasn't released this proof yet", code: "still_open")
@@ -69,11 +90,26 @@ pub fn page_of_corrections(
   access.read_lines(state, viewer, round, lines => render(corrections, lines, wanted))
 }
 
+spec fn shows(item: CorrectionView, mark: Mark) -> Bool {
+  item.id == mark.id
+    and item.range == mark.proposal.range
+    and item.replacement == mark.proposal.replacement
+}
+
 fn render(
   corrections: [Mark],
   lines: [Line],
   wanted: WantedByNumber,
 ) -> NumberedPage<CorrectionView> {
+  // A page goes on from where it was asked to, so following `next` gives each correction once.
+  claim result.items.size == (corrections.size - (wanted.from - 1)).clamp(0, wanted.limit)
+  claim every i in 0..result.items.size { shows(result.items[i], corrections[wanted.from - 1 + i]) }
+  claim if wanted.from + result.items.size <= corrections.size {
+    result.next == wanted.from + result.items.size
+  } else {
+    result.next is none
+  }
+
   paging.by_number(corrections.size, wanted, number => {
     mark = corrections[number - 1]
     CorrectionView {
