@@ -15,6 +15,9 @@
 5. Only a book's editor rules on a mark, reclassifies it or releases a proof.
 6. The text under a mark, and the contract behind a bill, never change.
 7. Nobody sees or changes a book that they don't work on, apart from the publisher.
+8. Two marks that overlap are never both approved, and an editor who's refused a release is shown the overlaps.
+9. A mark lies within its proof's text.
+10. A typesetter learns nothing of a proof's marks but its corrections. Neither a typesetter nor a proofreader learns anything of the contract.
 
 ## Other rules
 - A book with several authors has one allowance and one bill, which they share.
@@ -23,7 +26,7 @@
 - A mark can't be edited. Its maker withdraws it and marks again, and a withdrawn mark is gone.
 - A mark may leave the text as it is, so that its note can ask for something else, such as italics.
 - To take in the last line's break, a range may end at offset 0 of the line after it.
-- A person who loses their seat, or changes role, leaves their marks as they were.
+- A person who loses their seat, or changes role, leaves their marks as they were. Without a seat, they can't withdraw them.
 - Books, proofs and people are never deleted, and a release can't be undone. To replace a wrong proof, release it and upload another.
 - A price has at most two decimal places, is at most 1,000,000, and is in the publisher's one currency.
 - A book has at most 50 rounds. A proof has at most 100,000 lines of 1,000 characters, 16 MiB in all, and 20,000 marks.
