@@ -74,6 +74,12 @@ pub fn page_of_corrections(
     }
   }
 
+  claim if succeeds {
+    every i in 1..result.items.size {
+      not result.items[i].range.sorts_before(result.items[i - 1].range)
+    }
+  }
+
   // If they fit on one page, none is left out. `render` says how longer lists are split.
   claim if succeeds and wanted.from == 1 and result.next is none {
     every id: Text {
