@@ -45,18 +45,13 @@ fn seat(book: Str, role: Str) -> web.Client {
   client(person.token)
 }
 
-// An alteration of the lines from `first` up to `end`.
-fn alteration(first: Int, end: Int, replacement: Str) -> Text {
+// A mark on the lines from `first` up to `end`.
+fn mark(kind: Str, first: Int, end: Int, replacement: Str) -> Text {
   range = json
     .object()
     .object("from", json.object().put("line", first).put("offset", 0))
     .object("to", json.object().put("line", end).put("offset", 0))
-  json
-    .object()
-    .object("range", range)
-    .put("replacement", replacement)
-    .put("kind", "alteration")
-    .finish()
+  json.object().object("range", range).put("replacement", replacement).put("kind", kind).finish()
 }
 
 fn check(holds: Bool, what: Str) {
@@ -77,10 +72,13 @@ fn main() {
   )
 
   // One mark overlaps all the others, which each alter five lines.
-  everything = alteration(1, line_count + 1, "🐋".repeat(5_000))
+  everything = mark("alteration", 1, line_count + 1, "🐋".repeat(5_000))
   rival = author.post_json<Made>("/books/{book}/proofs/1/marks", everything).id
   _ = tasks.map_index(mark_count - 1, 32, i => {
-    author.post_json<Made>("/books/{book}/proofs/1/marks", alteration(5 * i + 1, 5 * i + 6, "fish"))
+    author.post_json<Made>(
+      "/books/{book}/proofs/1/marks",
+      mark("alteration", 5 * i + 1, 5 * i + 6, "fish"),
+    )
   })
 
   overlaps = json.parse(editor.get("/books/{book}/proofs/1/overlaps").body)
@@ -92,6 +90,10 @@ fn main() {
   }
 
   _ = editor.request("/books/{book}/proofs/1/marks/{rival}/ruling", rejection)
+
+  // The author has made all the marks that they may, and that doesn't stop anyone else.
+  fix = mark("fix", line_count, line_count + 1, "whale")
+  _ = seat(book, "proofreader").post_json<Made>("/books/{book}/proofs/1/marks", fix)
   _ = editor.post("/books/{book}/proofs/1/release", :empty)
 
   // All of that is really on the disk.
@@ -106,7 +108,7 @@ fn main() {
     next = page.at("next").opt_int()
   }
 
-  check(collected == mark_count - 1, "every approved mark is collected")
+  check(collected == mark_count, "every approved mark is collected")
   bill = json.parse(author.get("/books/{book}/bill").body)
   check(bill.at("amount").json() == "249737.50", "99,895 lines are charged")
   check(exec.stop(server, :term, 10s) is :exited(0), "the server stops cleanly")
