@@ -175,6 +175,24 @@ fn ruled(verdict: markup.Verdict, id: Str = "m1") -> Mark {
   }
 }
 
+// The 20,000 marks may be anyone's, on any proof, whatever an editor has made of them.
+test "only a person's own marks on a proof use up their room on it" {
+  set_time_limit(120s)
+  (maker, (book, round)) =
+    (each(Role.author, Role.proofreader), each(("moby", 1), ("moby", 2), ("emma", 1)))
+  ruling = each(none, ruled(:rejected).ruling)
+  var before = in_proof()
+  for i in 0..20_000 {
+    mark = Mark { ..new_mark(maker, "{i}"), ruling }
+    before.marks.put((book, round, mark.id), Private(book, mark))
+  }
+
+  for role in [Role.author, Role.proofreader] {
+    is_full = role == maker and book == "moby" and round == 1
+    expect allows(before, role.name, state => put_mark(edit state, new_mark(role))) == not is_full
+  }
+}
+
 test "only an editor rules on a mark, and then its maker can't remove it" {
   role = each(Role.all)
   expect allows(marked(), role.name, state => put_mark(edit state, ruled(:approved)))
