@@ -18,6 +18,7 @@
 8. Two marks that overlap are never both approved, and an editor who's refused a release is shown the overlaps.
 9. A mark lies within its proof's text.
 10. A typesetter learns nothing of a proof's marks but its corrections. Neither a typesetter nor a proofreader learns anything of the contract.
+11. Nobody's marks use up another person's quota.
 
 ## Other rules
 - A book with several authors has one allowance and one bill, which they share.
@@ -29,5 +30,6 @@
 - A person who loses their seat, or changes role, leaves their marks as they were. Without a seat, they can't withdraw them.
 - Books, proofs and people are never deleted, and a release can't be undone. To replace a wrong proof, release it and upload another.
 - A price has at most two decimal places, is at most 1,000,000, and is in the publisher's one currency.
-- A book has at most 50 rounds. A proof has at most 100,000 lines of 1,000 characters, 16 MiB in all, and 20,000 marks.
+- A book has at most 50 rounds. A proof has at most 100,000 lines of 1,000 characters, and 16 MiB in all.
+- Each person may have 20,000 marks on a proof. Their rejected marks count, and their withdrawn ones don't.
 - A replacement has at most 5,000 characters, a note 1,000, and a name or a title 300.

@@ -1,7 +1,16 @@
 // The table of marks, and gathering one proof's marks from it.
 part of state
 
-pub type MarkTable = store.Table<(Text, Int, Text), Private<Mark>>
+pub type MarkTable = store.Table<(Text, Int, Text), Private<Mark>, store.InMemory, MarkIndexes>
+
+// By book, round and maker.
+pub data MarkIndexes { maker: store.Index<(Text, Int, Text)> }
+
+pub MarkIndexes is store.Indexes<(Text, Int, Text), Private<Mark>> {
+  fn add_keys(edit self, key: (Text, Int, Text), stored: Private<Mark>) {
+    @maker.add((key.0, key.1, stored.read_for_index(@maker).proposal.maker))
+  }
+}
 
 pub spec fn mark_at(table: MarkTable, reader: Reader, round: Int, id: Str) -> Mark? {
   table.row((reader.owner, round, id))?.read(reader)

@@ -13,7 +13,8 @@ import ./ranges { Range }
 // The role that sign-in gives the publisher. Everyone else has 0.
 pub const publisher_rank = 1
 
-const max_marks_per_proof = 20_000
+// Each person has their own quota on each proof, so that nobody can use up another's.
+const max_marks = 20_000
 
 pub type Name = Text
   where not it.is_blank() and it.char_count() <= 300, "must be 1 to 300 characters"
@@ -71,7 +72,7 @@ pub type State {
   pub texts: store.Table<(Text, Int), Private<ProofText>> = store.Table(),
 
   // By book, round and id.
-  pub marks: store.Table<(Text, Int, Text), Private<Mark>> = store.Table(),
+  pub marks: MarkTable = store.Table(),
 }
 
 pub State is store.Tables
@@ -235,14 +236,15 @@ pub State is saved_state.Stored {
     proved require kept_approved_alone
 
     // A request may break this one, so it has a message, which is sent with a 409.
-    within_quota = marks.all_changes(before.marks, ((book, round, _), _, _) => {
-      marks.count_under((book, round)) <= max_marks_per_proof
+    within_quota = marks.all_changes(before.marks, ((book, round, _), old_row, _) => {
+      own = (book, round, tx.user_id)
+      old_row is not none or marks.count_by(it => it.maker, own) <= max_marks
     })
 
     tx.guard_rule(
-      "a proof has at most 20,000 marks",
+      "a person's marks on a proof keep within their quota",
       within_quota,
-      message: "This proof has too many marks.",
+      message: "You have too many marks on this proof.",
     )
 
     // This leaves out the tests that break a rule on purpose. No route may skip it (package.stet).

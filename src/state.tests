@@ -156,7 +156,7 @@ test "someone who has lost their seat can't remove their mark" {
   expect not allows(before, "author", state => state.marks.remove(("moby", 1, "m1")))
 }
 
-test "a proof has at most 20,000 marks" {
+test "a person has at most 20,000 marks on a proof" {
   var nearly_full = in_proof()
   for i in 1..20_000 { put_mark(edit nearly_full, new_mark(:author, "{i}")) }
   for count in [1, 2] {

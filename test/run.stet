@@ -1,4 +1,4 @@
-// Takes the built server through its largest proof, with the most marks that a proof may have.
+// Takes the built server through its largest proof, with the most marks that a person may make.
 //
 // It starts in an empty folder, with the program's path in PROGRAM, a free port in PORT, and its
 // address in URL.
