@@ -63,3 +63,21 @@ test "only its maker can withdraw a mark" {
     expect book.author.get(path).status() == 404
   })
 }
+
+// Each replacement takes 20,000 bytes, so 838 of them fit in 16 MiB.
+test "one person can't fill the server with long marks" {
+  set_time_limit(120s)
+  with_server(() => {
+    book = open_book("moby")
+    proof = book.upload(["Call me"])
+    (range, long) = (span(1, 0, 1, 4), "🐋".repeat(5_000))
+    paths = List.filled_by(838, _ => add_mark(book.proofreader, proof, :fix, range, long))
+
+    (path, body) = ("{proof}/marks", mark_body(:fix, range, long))
+    expect book.proofreader.post(path, body).status() == 409
+    expect book.author.post(path, body).status() == 201
+
+    expect book.proofreader.delete(paths[0]).status() == 204
+    expect book.proofreader.post(path, body).status() == 201
+  })
+}
