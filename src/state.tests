@@ -168,6 +168,32 @@ test "a person has at most 20,000 marks on a proof" {
   }
 }
 
+test "a person's marks on a proof hold at most 16 MiB, wherever their text is" {
+  set_time_limit(120s)
+  letter = each("a", "🐋")
+  (replacement, note) = each((5_000, 0), (0, 1_000), (5_000, 1_000), (512, 512), (800, 38))
+  var mark = new_mark(:author)
+  mark.proposal.edit_value(proposal => {
+    proposal.replacement = letter.repeat(replacement)
+    proposal.note = letter.repeat(note)
+  })
+
+  room = min((16 << 20) / (letter.size * (replacement + note)), 20_000)
+  var before = in_proof()
+  for i in 1..room { put_mark(edit before, Mark { ..mark, id: "{i}" }) }
+  expect allows(before, "author", state => put_mark(edit state, mark))
+
+  put_mark(edit before, Mark { ..mark, id: "last" })
+  expect not allows(before, "author", state => put_mark(edit state, mark))
+  expect allows(before, "proofreader", state => put_mark(edit state, new_mark(:proofreader)))
+
+  // Older data may be over the quota, and its marks can still be withdrawn and ruled on.
+  for id in ["m1", "m2"] { put_mark(edit before, Mark { ..mark, id }) }
+  rejected = Mark { ..mark, ruling: ruled(:rejected).ruling }
+  expect allows(before, "author", state => state.marks.remove(("moby", 1, "m1")))
+  expect allows(before, "editor", state => put_mark(edit state, rejected))
+}
+
 fn ruled(verdict: markup.Verdict, id: Str = "m1") -> Mark {
   Mark {
     ..new_mark(:author, id),
