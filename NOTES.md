@@ -31,5 +31,5 @@
 - Books, proofs and people are never deleted, and a release can't be undone. To replace a wrong proof, release it and upload another.
 - A price has at most two decimal places, is at most 1,000,000, and is in the publisher's one currency.
 - A book has at most 50 rounds. A proof has at most 100,000 lines of 1,000 characters, and 16 MiB in all.
-- Each person may have 20,000 marks on a proof. Their rejected marks count, and their withdrawn ones don't.
+- Each person may have 20,000 marks on a proof, with 16 MiB of replacements and notes in all. Their rejected marks count, and their withdrawn ones don't.
 - A replacement has at most 5,000 characters, a note 1,000, and a name or a title 300.

@@ -3,12 +3,14 @@ part of state
 
 pub type MarkTable = store.Table<(Text, Int, Text), Private<Mark>, store.InMemory, MarkIndexes>
 
-// By book, round and maker.
+// By book, round and maker. The amount is the bytes of text that a mark holds.
 pub data MarkIndexes { maker: store.Index<(Text, Int, Text)> }
 
 pub MarkIndexes is store.Indexes<(Text, Int, Text), Private<Mark>> {
   fn add_keys(edit self, key: (Text, Int, Text), stored: Private<Mark>) {
-    @maker.add((key.0, key.1, stored.read_for_index(@maker).proposal.maker))
+    proposal = stored.read_for_index(@maker).proposal
+    bytes = proposal.replacement.size + proposal.note.size
+    @maker.add_amount((key.0, key.1, proposal.maker), bytes)
   }
 }
 

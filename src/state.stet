@@ -15,6 +15,7 @@ pub const publisher_rank = 1
 
 // Each person has their own quota on each proof, so that nobody can use up another's.
 const max_marks = 20_000
+const max_mark_bytes = 16 << 20  // That's enough to rewrite all of the largest proof.
 
 pub type Name = Text
   where not it.is_blank() and it.char_count() <= 300, "must be 1 to 300 characters"
@@ -237,14 +238,13 @@ pub State is saved_state.Stored {
 
     // A request may break this one, so it has a message, which is sent with a 409.
     within_quota = marks.all_changes(before.marks, ((book, round, _), old_row, _) => {
-      own = (book, round, tx.user_id)
-      old_row is not none or marks.count_by(it => it.maker, own) <= max_marks
+      old_row is not none or after.is_within_quota(book, round, tx.user_id)
     })
 
     tx.guard_rule(
       "a person's marks on a proof keep within their quota",
       within_quota,
-      message: "You have too many marks on this proof.",
+      message: "You have too many marks on this proof, or too much text in them.",
     )
 
     // This leaves out the tests that break a rule on purpose. No route may skip it (package.stet).
@@ -255,6 +255,11 @@ pub State is saved_state.Stored {
 }
 
 fn State.admits(self, tx: Tx, book: Str) -> Bool { @role_in(book, tx.user_id, tx.role) is not none }
+
+fn State.is_within_quota(self, book: Str, round: Int, maker: Str) -> Bool {
+  @marks.count_by(it => it.maker, (book, round, maker)) <= max_marks
+    and @marks.sum_by(it => it.maker, (book, round, maker)) <= max_mark_bytes
+}
 
 // This doesn't use `opened`, which would copy all of the text.
 fn State.has_text_at(self, reader: Reader, round: Int, range: Range) -> Bool {
