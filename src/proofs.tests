@@ -1,5 +1,5 @@
 import server/scenarios
-import ./scenes { open_book, publisher, release, with_server }
+import ./scenes { hire, open_book, publisher, release, with_server }
 
 with scenarios
 
@@ -28,6 +28,17 @@ test "only a typesetter or an editor uploads a proof, and one at a time" {
 
     expect book.editor.post(path, body).status() == 201
     expect book.typesetter.post(path, body).text_at("error") == "still_open"
+  })
+}
+
+// Only the typesetter is told what's wrong with the body, so nobody else's was parsed.
+test "an upload isn't parsed for someone who may not make it" {
+  with_server(() => {
+    book = open_book("moby")
+    (path, body) = ("{book.path}/proofs", `{"lines":["\n"]}`)
+    expect hire("outsider").client.post(path, body).status() == 404
+    expect book.author.post(path, body).status() == 403
+    expect book.typesetter.post(path, body).status() == 400
   })
 }
 
