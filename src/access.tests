@@ -1,9 +1,9 @@
-// The first three tests find every route by themselves, including any that's added later.
+// The first four tests find every route by themselves, including any that's added later.
 import server/access_test { Customer }
 import server/request_search
-import server/scenarios
+import server/scenarios { served_routes }
 import ./scenes {
-  add_mark, mark_body, open_book, publisher, reclassify, release, span, TestBook, with_server,
+  add_mark, hire, mark_body, open_book, publisher, reclassify, release, span, TestBook, with_server,
 }
 
 const round_routes = "/books/:book/proofs/:round"
@@ -84,6 +84,21 @@ test "no route works for someone who has left" with scenarios {
 test "no sequence of requests breaks a rule" (seed: request_search.Seed) with scenarios {
   set_time_limit(5m)
   request_search.run(with_server, seed, set_up_book)
+}
+
+// The body isn't JSON, so a route that parsed it would answer 400.
+test "no route parses a large body for someone who can't upload a proof" with scenarios {
+  with_server(() => {
+    book = open_book("moby")
+    body = "[".repeat(129 << 10)
+    for client in [hire("outsider").client, book.author, book.proofreader] {
+      for (method, pattern) in served_routes() {
+        if method == "GET" { continue }
+        path = pattern.replace("/books/:book", book.path).replace(":round", "1")
+        expect client.call(method, path, body).status() is 403 | 404 | 413
+      }
+    }
+  })
 }
 
 test "someone who has lost their seat can't reach anything in the book" with scenarios {
