@@ -31,7 +31,17 @@ pub fn view(round: Int, proof: Proof) -> ProofView {
   }
 }
 
-fn upload(caller: SignedIn<Text>, request: Request, book: Str, new: NewProof) -> Response {
+fn upload(
+  caller: SignedIn<Text>,
+  request: Request,
+  book: Str,
+  body: http.Later<NewProof>,
+) -> Response {
+  // A body this large is costly to parse, so that's only done for someone who may send it, and
+  // other requests go on meanwhile. The change checks again, since they may lose their seat.
+  access.viewer_for(database.state(), caller, book).permit(:upload)
+  new = request.compute(() => body.read())
+
   database.write(request, caller, (state, tx) => {
     viewer = access.writer_for(state, tx, book)
     viewer.permit(:upload)

@@ -1,4 +1,5 @@
-import server/scenarios
+import tasks
+import server/scenarios { set_disk_fault, wait }
 import ./scenes { hire, open_book, publisher, release, with_server }
 
 with scenarios
@@ -39,6 +40,29 @@ test "an upload isn't parsed for someone who may not make it" {
     expect hire("outsider").client.post(path, body).status() == 404
     expect book.author.post(path, body).status() == 403
     expect book.typesetter.post(path, body).status() == 400
+  })
+}
+
+// The removal is still being saved when the upload arrives, so only the upload's change sees it.
+test "an upload is refused if its sender has just lost their seat or token" {
+  loses_token = each(false, true)
+  with_server(() => {
+    book = open_book("moby")
+    sender = book.seat("sender", :typesetter)
+    (token, seat) = ("/people/{sender.id}/token", "{book.path}/people/{sender.id}")
+    set_disk_fault(:slow(1s))
+    replies = tasks.map_index(2, i => {
+      if i == 0 {
+        return publisher().delete(if loses_token { token } else { seat })
+      }
+
+      wait(100ms)
+      sender.client.post("{book.path}/proofs", `{"lines":["Call me"]}`)
+    })
+
+    expect replies[0].status() == 204
+    expect replies[1].text_at("error") == if loses_token { "token_revoked" } else { "not_found" }
+    expect book.editor.get("{book.path}/proofs").int_at("items.size") == 0
   })
 }
 
