@@ -1,5 +1,5 @@
 import tasks
-import server/scenarios
+import server/scenarios { checkpoint }
 import ./scenes { add_mark, approve, open_book, publisher, reject, span, with_server }
 
 with scenarios
@@ -64,5 +64,16 @@ test "when two editors approve rival marks at once, only one succeeds" {
     statuses =
       simulate(only: [], () => tasks.map_index(2, i => approve(editors[i], rivals[i]).status()))
     expect statuses.sorted() == [200, 409]
+  })
+}
+
+test "the log says who made a ruling that has since been overruled" {
+  with_server(() => {
+    book = open_book("moby")
+    path = add_mark(book.author, book.upload(["Call me"]), :fix, span(1, 0, 1, 4))
+    (other, since) = (book.seat("other editor", :editor), checkpoint())
+    id = approve(other.client, path).text_at("id")
+    expect reject(book.editor, path).status() == 200
+    expect since.log_lines().count(line => line.contains(id) and line.contains(other.id)) == 1
   })
 }
