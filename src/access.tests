@@ -1,7 +1,7 @@
-// The first four tests find every route by themselves, including any that's added later.
+// The first five tests find every route by themselves, including any that's added later.
 import server/access_test { Customer }
 import server/request_search
-import server/scenarios { served_routes }
+import server/scenarios { checkpoint, served_routes }
 import ./scenes {
   add_mark, hire, mark_body, open_book, publisher, reclassify, release, span, TestBook, with_server,
 }
@@ -86,17 +86,34 @@ test "no sequence of requests breaks a rule" (seed: request_search.Seed) with sc
   request_search.run(with_server, seed, set_up_book)
 }
 
+// The method and a path of each route that writes.
+fn writes_to(book: TestBook) -> List<(Text, Text)> {
+  served_routes().filter(((method, _)) => method != "GET").map(((method, pattern)) => {
+    (copy method, pattern.replace("/books/:book", book.path).replace(":round", "1"))
+  })
+}
+
 // The body isn't JSON, so a route that parsed it would answer 400.
 test "no route parses a large body for someone who can't upload a proof" with scenarios {
   with_server(() => {
     book = open_book("moby")
     body = "[".repeat(129 << 10)
     for client in [hire("outsider").client, book.author, book.proofreader] {
-      for (method, pattern) in served_routes() {
-        if method == "GET" { continue }
-        path = pattern.replace("/books/:book", book.path).replace(":round", "1")
+      for (method, path) in writes_to(book) {
         expect client.call(method, path, body).status() is 403 | 404 | 413
       }
+    }
+  })
+}
+
+test "the log names the person behind each write" with scenarios {
+  with_server(() => {
+    book = open_book("moby")
+    writer = book.seat("writer", :editor)
+    for (method, path) in writes_to(book) {
+      since = checkpoint()
+      _ = writer.client.call(method, path, "")
+      expect since.log_lines().any(line => line.contains(path) and line.contains(writer.id))
     }
   })
 }
