@@ -3,6 +3,7 @@
 
 import codec
 import cores
+import logging
 import settings
 import system
 import server/auth
@@ -47,8 +48,20 @@ fn sign_in(publisher: config.Tokens, request: http.SignInRequest) -> auth.SignIn
 
   auth.by_hash(request.bearer(), hash => {
     person = database.state().token_holder(codec.hex(hash)) else return :unknown
+    log_writer(request.without_body(), person)
     :found(person, 0)
   })
+}
+
+// The library's audit line for a write names its caller only by a hash of their token, which isn't
+// kept once the token is replaced. So this one names the person.
+fn log_writer(request: http.Request, person: Str) {
+  if request.method is "GET" | "HEAD" { return }
+  logging.info("write requested", [
+    ("person", "{person}"),
+    ("method", "{request.method}"),
+    ("path", "{request.path}"),
+  ])
 }
 
 pub fn main() {
@@ -59,7 +72,7 @@ pub fn main() {
   http_config = http.Config {
     max_body: 128 << 10,
     staff_role: publisher_rank,
-    logged_params: ["book", "round", "id", "person"],  // so that the log shows who ruled on what
+    logged_params: ["book", "round", "id", "person"],  // so that the log shows what was changed
   }
 
   // Check the settings first, since opening the data may upgrade it, and that can't be undone.
