@@ -37,6 +37,34 @@ pub spec fn State.is_sound(self) -> Bool {
 
 pub proof fn new_state_is_sound() { claim State {}.is_sound() }
 
+// Marks don't move, so only one that a change has just approved could have a new rival.
+proof fn change_keeps_sound(before: State, after: State) {
+  require before.is_sound()
+  require every reader: Reader {
+    every round: Int {
+      has_true_ids(after.marks, reader, round) and adds_no_rival(before, after, reader, round)
+    }
+  }
+
+  claim after.is_sound()
+}
+
+spec fn adds_no_rival(before: State, after: State, reader: Reader, round: Int) -> Bool {
+  every id: Text {
+    if after.approved_at(reader, round, id) is some(mark) {
+      if before.approved_at(reader, round, id) is some(was) {
+        mark.range() == was.range()
+      } else {
+        every other: Text {
+          if other != id and after.approved_at(reader, round, other) is some(rival) {
+            not rival.range().overlaps(mark.range())
+          }
+        }
+      }
+    }
+  }
+}
+
 pub proof fn corrections_never_overlap(state: State, reader: Reader, round: Int) {
   require state.is_sound()
 

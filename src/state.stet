@@ -169,12 +169,22 @@ pub State is saved_state.Stored {
     proofs_by_right = proofs.all_changes(before.proofs, ((book, _), old_row, new_row) => {
       reader = private_rows.read_as(book)
       role = before.role_in(book, tx.user_id, tx.role)
-      may_change_proof(role, opened(old_row, reader), opened(new_row, reader))
+      may_change_proof(tx.user_id, role, opened(old_row, reader), opened(new_row, reader))
     })
 
     kept_proofs_by_right =
       tx.keeps_rule("only an editor releases a proof, and that's final", proofs_by_right)
     proved require kept_proofs_by_right
+
+    rounds_in_turn = proofs.all_changes(before.proofs, ((book, round), old_row, _) => {
+      if old_row is not none or round == 1 { return true }
+      reader = private_rows.read_as(book)
+      round > 1 and opened(before.proofs.get((book, round - 1)), reader)?.is_released() == true
+    })
+
+    kept_rounds_in_turn =
+      tx.keeps_rule("a round starts only after the one before it is released", rounds_in_turn)
+    proved require kept_rounds_in_turn
 
     released_when_settled = proofs.all_changes(before.proofs, ((book, round), old_row, _) => {
       old_row is none or after.markup(private_rows.read_as(book), round)?.is_settled() == true
@@ -249,6 +259,7 @@ pub State is saved_state.Stored {
 
     // This leaves out the tests that break a rule on purpose. No route may skip it (package.stet).
     if not tx.skips_proof {
+      prove if before.is_sound() { after.is_sound() } by { change_keeps_sound(before, after) }
       proved require if before.is_sound() { after.is_sound() }
     }
   }
@@ -275,10 +286,11 @@ fn opened<T: Copy + Owned>(row: Private<T>?, reader: Reader) -> T? {
 }
 
 // A proof is uploaded, and is then edited just once, to release it.
-fn may_change_proof(role: Role?, before: Proof?, after: Proof?) -> Bool {
+fn may_change_proof(person: Str, role: Role?, before: Proof?, after: Proof?) -> Bool {
   match (before, after) {
     (none, some(proof)) => role is some(:typesetter | :editor) and not proof.is_released()
-    (some(was), some(now)) => role == :editor and not was.is_released() and now.is_released()
+    (some(was), some(now)) =>
+      role == :editor and not was.is_released() and now.release?.editor == person
     (_, none) => false
   }
 }
@@ -289,11 +301,21 @@ fn may_change_mark(person: Str, role: Role?, before: Mark?, after: Mark?) -> Boo
     (none, some(mark)) => role is some(:author | :proofreader)
       and mark.proposal.maker == person
       and mark.proposal.is_by_author == (role == :author)
+      and mark.kind == mark.proposal.marked_as
+      and mark.reclassified_by is none
       and mark.ruling is none
     (some(mark), none) => mark.proposal.maker == person and mark.ruling is none
-    (some(was), some(now)) => role == :editor and now.proposal == was.proposal
+    (some(was), some(now)) =>
+      role == :editor and now.proposal == was.proposal and is_signed_by(person, was, now)
     (none, none) => true
   }
+}
+
+// Whether any new ruling or kind has this editor's name on it.
+fn is_signed_by(editor: Str, was: Mark, now: Mark) -> Bool {
+  is_same_kind = now.kind == was.kind and now.reclassified_by == was.reclassified_by
+  (now.ruling == was.ruling or now.ruling?.editor == editor)
+    and (is_same_kind or now.reclassified_by == editor)
 }
 
 // Whether a mark asks the same of the typesetter as it did, as it does when it's reclassified.

@@ -289,8 +289,43 @@ test "a released proof's corrections never change" {
 
 test "only an editor reclassifies a mark, before or after its release" {
   role = each(Role.all)
-  altered = Mark { ..new_mark(:author), kind: :alteration }
+  altered = Mark { ..new_mark(:author), kind: :alteration, reclassified_by: "editor" }
   for before in [marked(), released()] {
     expect allows(before, role.name, state => put_mark(edit state, altered)) == (role is :editor)
   }
+}
+
+test "a new mark has the kind that its maker gave it" {
+  mark = new_mark(:author)
+  for forged in [Mark { ..mark, kind: :alteration }, Mark { ..mark, reclassified_by: "editor" }] {
+    expect not allows(in_proof(), "author", state => put_mark(edit state, forged))
+  }
+}
+
+test "an editor can't rule, reclassify or release in another's name" {
+  var before = marked()
+  before.seats.put(("moby", "other"), :editor)
+  mark = new_mark(:author)
+  for forged in [
+    ruled(:rejected),
+    Mark { ..mark, kind: :alteration },
+    Mark { ..mark, kind: :alteration, reclassified_by: "editor" },
+    Mark { ..mark, reclassified_by: "editor" },
+  ] {
+    expect not allows(before, "other", state => put_mark(edit state, forged))
+  }
+
+  expect not allows(before, "other", state => put_proof(edit state, true))
+}
+
+test "a round starts only after the one before it is released" {
+  (round, is_released) = (each(0, 2, 3), each(false, true))
+  before = if is_released { released() } else { marked() }
+  is_allowed = allows(before, "typesetter", state => {
+    proof = Proof { line_count: 1, uploaded_at: Moment.epoch() }
+    state.proofs.put(("moby", round), Private("moby", proof))
+    state.texts.put(("moby", round), Private("moby", ProofText { lines: ["Call me"] }))
+  })
+
+  expect is_allowed == (round == 2 and is_released)
 }
