@@ -1,6 +1,7 @@
-// Each test plays a scene twice, with and without a secret. Those who mustn't know it then try
-// every route, including any that's added later, and have to be sent the same bytes both times.
-import server/scenarios { Reply, anonymous }
+// Each `two_worlds` test plays a scene twice, with and without a secret. Those who mustn't know it
+// then try every route, including any that's added later, and have to be sent the same bytes both
+// times.
+import server/scenarios { Reply, anonymous, served_routes }
 import server/two_worlds
 import ./scenes {
   add_mark, approve, give_seat, hire, publisher, reclassify, reject, release, span, TestBook,
@@ -81,5 +82,27 @@ test "a typesetter or a proofreader can't tell what the contract says" {
     for client in [book.proofreader, book.typesetter] { _ = reclassify(client, altered, :fix) }
     _ = release(book.editor, first)
     _ = add_mark(book.proofreader, book.upload(["Name me"]), :fix, span(1, 0, 1, 4))
+  })
+}
+
+// If this fails for a new route, give it a case of `Get` before you list it here.
+test "the proofs of privacy know of every GET about a book" {
+  with_server(() => {
+    proof = "/books/:book/proofs/:round"
+    covered = [
+      "/books",
+      "/books/:book",
+      "/books/:book/people",
+      "/books/:book/proofs",
+      "{proof}/lines",
+      "{proof}/marks",
+      "{proof}/marks/:id",
+      "{proof}/overlaps",
+      "{proof}/corrections",
+      "/books/:book/bill",
+    ]
+    for (method, pattern) in served_routes() {
+      if method == "GET" and pattern is not "/people" | "/healthz" { expect covered.has(pattern) }
+    }
   })
 }

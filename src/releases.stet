@@ -64,8 +64,13 @@ pub fn page_of_corrections(
 ) -> NumberedPage<CorrectionView> {
   spec reader = private_rows.read_as(book)
 
-  // Nothing is sent before the release, and then only approved marks, as they were made.
-  claim if succeeds { state.is_released(reader, round) }
+  // Nothing is sent before the release, and then nobody who works on the book is refused.
+  claim succeeds
+    == (state.is_released(reader, round)
+      and state.role_in(book, caller.id, caller.role) is not none
+      and state.texts.row((book, round)) is not none)
+
+  // They're sent only approved marks, as they were made.
   claim if succeeds {
     every item in result.items {
       any id: Text {
@@ -100,6 +105,8 @@ spec fn shows(item: CorrectionView, mark: Mark) -> Bool {
   item.id == mark.id
     and item.range == mark.proposal.range
     and item.replacement == mark.proposal.replacement
+    and item.note == mark.proposal.note
+    and item.kind == mark.kind
 }
 
 fn render(
