@@ -7,6 +7,7 @@ import ./scenes {
   add_mark, approve, give_seat, hire, publisher, reclassify, reject, release, span, TestBook,
   with_server,
 }
+import ./state { Role }
 
 with scenarios
 
@@ -17,13 +18,14 @@ fn sign(contract: Str) -> Reply {
   publisher().post("/books", "\{\"title\":\"Moby\",\"contract\":{contract}}")
 }
 
-// It has no proofreader. Every id is tried in every input, and one more is too many for the test.
-fn small_book() -> TestBook {
+// It has an author or a proofreader. Every id is tried in every input, and both would be too many.
+fn small_book(role: Role = :author) -> TestBook {
   path = "/books/{sign(strict_terms).text_at("id")}"
+  maker = give_seat(path, hire(role.name), role)
   TestBook {
     path,
-    author: give_seat(path, hire("author"), :author),
-    proofreader: anonymous(),
+    author: if role is :author { maker } else { anonymous() },
+    proofreader: if role is :proofreader { maker } else { anonymous() },
     editor: give_seat(path, hire("editor"), :editor),
     typesetter: give_seat(path, hire("typesetter"), :typesetter),
   }
@@ -53,6 +55,18 @@ test "a typesetter never learns of a rejected mark, even after the release" {
 
     _ = add_mark(book.author, proof, :fix, span(1, 0, 1, 4))
     expect release(book.editor, proof).status() == 200
+  })
+}
+
+test "a typesetter can't tell that a proofreader has marked an open proof" {
+  set_time_limit(5m)
+  two_worlds.run(with_server, worlds => {
+    book = small_book(:proofreader)
+    proof = book.upload(["Call me"])
+    _ = worlds.secretly(owner: book.proofreader, outsiders: [book.typesetter], () => {
+      _ = add_mark(book.proofreader, proof, :fix, span(1, 0, 1, 4))
+      reject(book.editor, add_mark(book.proofreader, proof, :fix, span(1, 2, 1, 6)))
+    })
   })
 }
 
