@@ -1,14 +1,7 @@
 # Notes
 
 ## Open questions
-- **Does a mark that overlaps nothing need a ruling?** The spec has editors rule only on overlaps, yet only approved marks are collected or charged. Here an editor may rule on any mark, and releasing a proof approves those that are left. That includes one made just after the editor last looked, and an author's rewrite that they called a fix, which is free until it's reclassified. The alternative is to refuse a release until every mark has a ruling.
-- **Is a line that's altered in two rounds one line or two?** Here it's two, since each round is set afresh and its lines are numbered afresh. The allowance is for the whole book, and isn't renewed.
-- **May a proofreader's mark be an author alteration?** Here it can't, even by an editor's reclassifying it, since the author would pay for a change that they didn't ask for.
-- **What does added text cost?** Only the lines of the proof that a mark touches are counted, so a paragraph that's inserted in one line counts as one line.
-- **When is a bill final?** The service takes no payments, so the bill is a running total. An editor can still change it after a release, by reclassifying a mark.
-- **Should an editor be able to discard a wrong proof?** Here the only way past one is to release it, which approves and bills its pending alterations. So the editor has to reject its marks first.
-- **May an author who becomes the book's editor rule on their own marks?** Here they may, and can clear their own bill by reclassifying. Only the publisher can give them that seat.
-- **How long is a finished book kept?** Here it's kept for good, in memory. Once that's three quarters full, no book takes new marks until the server is given more. An editor alone can upload 800 MiB to a book. The alternatives are to let the publisher delete a book, or to read the texts from disk.
+None.
 
 ## Rules that must always hold
 1. The typesetter never gets two corrections that overlap, nor any mark before an editor has released its proof.
@@ -22,8 +15,19 @@
 9. A mark lies within its proof's text.
 10. A typesetter learns nothing of a proof's marks but its corrections. Neither a typesetter nor a proofreader learns anything of the contract.
 11. Nobody's marks use up another person's quota.
+12. Whenever an invoice is issued, the book's invoices add up to exactly what its released rounds then cost, so no line is paid for twice and the allowance is given once.
+13. An issued invoice and its lines never change or disappear, and a closed book's bill never changes.
+14. Proofreaders and typesetters learn nothing of estimates or invoices, except that a book is closed.
 
 ## Other rules
+- A mark that overlaps nothing needs no ruling. A release approves it even if it was made after the editor last looked, and a rewrite that its author called a fix is free until it's reclassified.
+- A line that's altered in two rounds counts as two.
+- Only the lines of the proof that a mark touches are counted, so a paragraph that's inserted in one line counts as one line.
+- A wrong proof can't be discarded. The editor rejects its marks and releases it.
+- An author who's made the book's editor may rule on and reclassify their own marks.
+- An invoice is issued if any line is added or removed, even if its amount is zero. A change to which marks touch a line isn't enough.
+- A book with no proofs can be closed.
+- In a closed book, reclassifying a mark gets `closed` whatever kind is asked for, even the one that it has. Marking, withdrawing, ruling and releasing get `released`.
 - A book with several authors has one allowance and one bill, which they share.
 - An approved alteration is on the bill at once, even before the release, and comes off it if the editor then rejects it.
 - Approving one side of an overlap doesn't reject the other. The editor rejects each loser, or its maker withdraws it.
@@ -31,7 +35,7 @@
 - A mark may leave the text as it is, so that its note can ask for something else, such as italics.
 - To take in the last line's break, a range may end at offset 0 of the line after it.
 - A person who loses their seat, or changes role, leaves their marks as they were. Without a seat, they can't withdraw them.
-- Books, proofs and people are never deleted, and a release can't be undone.
+- Books, proofs and people are never deleted, and a release can't be undone. A closed book stays in memory too, and once that's three quarters full, no book takes new marks until the server is given more.
 - A price has at most two decimal places, is at most 1,000,000, and is in the publisher's one currency.
 - A book has at most 50 rounds. A proof has at most 100,000 lines of 1,000 characters, and its upload at most 16 MiB of JSON.
 - Each person may have 20,000 marks on a proof, with 16 MiB of replacements and notes in all. Their rejected marks count, and their withdrawn ones don't.
