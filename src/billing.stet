@@ -1,5 +1,6 @@
 // What a contract allows, and what it charges.
 import json { Json }
+import ./line_sets { LineSet }
 import ./markup { Mark, Markup }
 
 // An amount in the publisher's currency.
@@ -17,7 +18,7 @@ spec fn is_approved_alteration(mark: Mark, is_released: Bool) -> Bool {
 }
 
 // The lines of one proof that count against the allowance.
-pub fn altered_lines(markup: Markup) -> Set<Int> {
+pub fn altered_lines(markup: Markup) -> LineSet {
   claim every line: Int {
     result.has(line) == any mark in markup.marks {
       is_approved_alteration(mark, markup.is_released) and mark.range().touches(line)
@@ -26,21 +27,39 @@ pub fn altered_lines(markup: Markup) -> Set<Int> {
 
   // An author is never charged for a line unless they asked for a change to it, which the
   // typesetter is then to make.
-  claim every line in result {
-    any mark in markup.marks {
+  claim every line: Int {
+    not result.has(line) or any mark in markup.marks {
       mark.proposal.is_by_author and mark.stands() and mark.range().touches(line)
     }
   }
 
-  var lines = Set<Int>()
-  for mark in markup.marks {
-    if mark.kind is :alteration and mark.status(markup.is_released) is :approved {
-      range = mark.range()
-      for line in range.from.line..range.last_line() + 1 { lines.add(line) }
+  line_sets.touched_by(markup.marks.filter_map(mark => {
+    if is_billed(mark, markup.is_released) { mark.range() } else { none }
+  }))
+}
+
+pub fn is_billed(mark: Mark, is_released: Bool) -> Bool {
+  mark.kind is :alteration and mark.status(is_released) is :approved
+}
+
+// The lines that would count if every pending alteration did too.
+pub fn estimated_lines(markup: Markup) -> LineSet {
+  claim every line: Int {
+    result.has(line) == any mark in markup.marks {
+      mark.kind is :alteration and mark.ruling?.verdict != :rejected and mark.range().touches(line)
     }
   }
 
-  lines
+  line_sets.touched_by(markup.marks.filter_map(mark => {
+    if mark.kind is :alteration and mark.stands() { mark.range() } else { none }
+  }))
+}
+
+// A release never bills an author for a line that the estimate didn't warn them of.
+pub proof fn release_keeps_within_estimate(markup: Markup, line: Int) {
+  claim if altered_lines(Markup { ..markup, is_released: true }).has(line) {
+    estimated_lines(markup).has(line)
+  }
 }
 
 pub data Charge { altered_lines: Int, free_lines_left: Int, charged_lines: Int, amount: Money }

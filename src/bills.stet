@@ -4,7 +4,8 @@ import server/http { Request, SignedIn }
 import server/private_rows
 import server/verbs { Verbs }
 import ./access { Viewer }
-import ./billing { Contract, Money }
+import ./billing { Charge, Contract, Money }
+import ./line_sets { LineSet }
 import ./state { database, State }
 
 pub fn add_routes(edit router: http.Router<Text>) { router.read("GET /books/:book/bill", show) }
@@ -19,6 +20,7 @@ pub data BillView {
   free_lines_left: Int,
   charged_lines: Int,
   amount: Money,
+  estimate: Charge,
 }
 
 BillView is Json
@@ -59,21 +61,37 @@ pub fn bill(state: State, caller: SignedIn<Text>, book: Str) -> BillView {
 
   viewer = access.viewer_for(state, caller, book)
   contract = access.contract(state, viewer)
-  rounds = state.rounds(book).map(round => round_view(state, viewer, round))
-  billing.Charge { altered_lines, free_lines_left, charged_lines, amount } =
+  counts = state.rounds(book).map(round => count_round(state, viewer, round))
+  rounds = counts.map(count => count.view)
+  Charge { altered_lines, free_lines_left, charged_lines, amount } =
     contract.charge(rounds.map(round => round.altered_lines))
   title = access.cover(state, viewer).title
-  BillView { title, contract, rounds, altered_lines, free_lines_left, charged_lines, amount }
+  estimate = contract.charge(counts.map(count => count.estimated_lines))
+  BillView {
+    title,
+    contract,
+    rounds,
+    altered_lines,
+    free_lines_left,
+    charged_lines,
+    amount,
+    estimate,
+  }
 }
 
-fn round_view(state: State, viewer: Viewer, round: Int) -> RoundView {
+data RoundCount { view: RoundView, estimated_lines: Size }
+
+fn count_round(state: State, viewer: Viewer, round: Int) -> RoundCount {
   claim if succeeds {
-    result.round == round and is_true_count(state, viewer.book(), result)
+    result.view.round == round and is_true_count(state, viewer.book(), result.view)
   }
 
   markup = access.markup(state, viewer, round)
   lines = billing.altered_lines(markup)
-  RoundView { round, altered_lines: lines.size }
+  RoundCount {
+    view: RoundView { round, altered_lines: lines.count() },
+    estimated_lines: billing.estimated_lines(markup).count(),
+  }
 }
 
 // Whether a stored alteration that's been approved touches the line.
@@ -87,8 +105,8 @@ spec fn is_altered(state: State, book: Str, round: Int, line: Int) -> Bool {
 
 // It counts a set, so a line counts once however many alterations touch it.
 spec fn is_true_count(state: State, book: Str, view: RoundView) -> Bool {
-  any lines: Set<Int> {
-    lines.size == view.altered_lines
+  any lines: LineSet {
+    lines.count() == view.altered_lines
       and every line: Int { lines.has(line) == is_altered(state, book, view.round, line) }
   }
 }

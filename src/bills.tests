@@ -89,3 +89,23 @@ test "a proofreader's mark can't be charged to the author" {
     expect reclassify(book.editor, path, :alteration).text_at("error") == "not_by_author"
   })
 }
+
+test "the estimate counts pending alterations too, and a line once though they overlap" {
+  with_server(() => {
+    book = open_book("moby")
+    first = book.upload(five_lines)
+    _ = add_mark(book.author, first, :alteration, span(1, 0, 1, 1))
+    _ = release(book.editor, first)
+    expect book.bill().json_at("estimate")
+      == `{"altered_lines":1,"free_lines_left":1,"charged_lines":0,"amount":0.00}`
+
+    proof = book.upload(five_lines)
+    _ = add_mark(book.author, proof, :alteration, span(1, 0, 4, 0))
+    _ = add_mark(book.author, proof, :alteration, span(1, 1, 2, 1))
+    _ = add_mark(book.author, proof, :fix, span(4, 0, 4, 1))
+    _ = reject(book.editor, add_mark(book.author, proof, :alteration, span(5, 0, 5, 1)))
+    expect book.bill().json_at("amount") == "0.00"
+    expect book.bill().json_at("estimate")
+      == `{"altered_lines":4,"free_lines_left":0,"charged_lines":2,"amount":3.00}`
+  })
+}

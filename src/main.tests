@@ -141,18 +141,33 @@ fn Twins.take_step(edit self, action: Action) {
   }
 }
 
-fn Twins.compare_bills(self) {
+// The round and the line, from 0, of each line that these marks alter.
+fn lines_altered_by(marks: [ModelMark]) -> Set<(Int, Int)> {
   var lines = Set<(Int, Int)>()
-  for mark in @marks {
-    if mark.kind is :fix or mark.status != "approved" { continue }
+  for mark in marks {
+    if mark.kind is :fix { continue }
     lines.add((mark.round, mark.start / width))
     for character in mark.start..mark.end { lines.add((mark.round, character / width)) }
   }
 
-  cents = max(lines.size - 2, 0) * 150
+  lines
+}
+
+fn cents_for(lines: Int) -> Int { max(lines - 2, 0) * 150 }
+
+fn money(cents: Int) -> Text {
+  "{if cents < 0 { "-" } else { "" }}{cents.abs() / 100}.{(cents.abs() % 100).zero_pad(2)}"
+}
+
+fn Twins.compare_bills(self) {
+  lines = lines_altered_by(@marks.filter(mark => mark.status == "approved"))
   bill = @book.bill()
   expect bill.int_at("altered_lines") == lines.size
-  expect bill.json_at("amount") == "{cents / 100}.{(cents % 100).zero_pad(2)}"
+  expect bill.json_at("amount") == money(cents_for(lines.size))
+
+  estimated = lines_altered_by(@marks.filter(mark => mark.status != "rejected"))
+  expect bill.int_at("estimate.altered_lines") == estimated.size
+  expect bill.json_at("estimate.amount") == money(cents_for(estimated.size))
 }
 
 fn Twins.compare_corrections(self) {

@@ -1,0 +1,65 @@
+// Some of one proof's lines.
+import ./ranges { Range }
+
+// There's a flag for each line's number, up to the last that's in the set.
+pub data LineSet { flags: List<Bool> = [] }
+
+pub fn LineSet.has(self, line: Int) -> Bool { 0 <= line < @flags.size and @flags[line] }
+
+pub fn LineSet.count(self) -> Size {
+  claim result == @flags.count_of(true)
+
+  @flags.count(flag => flag)
+}
+
+// This doesn't go through each range's lines, since thousands of pending marks may each cover the
+// whole proof.
+pub fn touched_by(ranges: [Range]) -> LineSet {
+  claim every line: Int {
+    result.has(line) == any range in ranges { range.touches(line) }
+  }
+
+  ends = furthest_ends(ranges)
+  var flags = List<Bool>(), end = 0
+  for line, furthest in ends {
+    invariant flags.size == line
+    invariant every earlier in 0..line { ends[earlier] <= end }
+    invariant end == 0 or any earlier in 0..line { ends[earlier] == end }
+    invariant every done in 0..line {
+      flags[done] == any range in ranges { range.from.line <= done <= range.last_line() }
+    }
+
+    end = max(end, furthest)
+    flags.push(line < end)
+  }
+
+  LineSet { flags }
+}
+
+// For each line, the line just after the longest range that starts on it, or 0 if none does.
+fn furthest_ends(ranges: [Range]) -> List<Int> {
+  claim every range in ranges {
+    range.last_line() < result.size and range.last_line() < result[range.from.line]
+  }
+
+  claim every line, end in result {
+    end == 0 or any range in ranges { range.from.line == line and range.last_line() + 1 == end }
+  }
+
+  var ends = List<Int>()
+  for done, next in ranges {
+    invariant every range in ranges[..done] {
+      range.last_line() < ends.size and range.last_line() < ends[range.from.line]
+    }
+
+    invariant every line, end in ends {
+      end == 0 or any range in ranges { range.from.line == line and range.last_line() + 1 == end }
+    }
+
+    after = next.last_line() + 1
+    ends.grow_to(after, 0)
+    ends[next.from.line] = max(ends[next.from.line], after)
+  }
+
+  ends
+}
