@@ -5,11 +5,13 @@ import error
 import server/http { SignedIn }
 import server/private_rows { Reader }
 import server/saved_state { Tx }
-import ./billing { Contract }
+import ./billing { Contract, Money }
+import ./ledger { Invoice }
+import ./line_sets { LineSet }
 import ./markup { Mark, Markup }
 import ./state { Book, Line, Proof, publisher_rank, Role, State }
 
-pub type Action = see_money | see_marks | upload | mark | alter | rule
+pub type Action = see_money | see_marks | upload | mark | alter | rule | invoice
 
 table may(action: Action, role: Role) -> Bool {
   :see_money | :publisher or :author or :editor => true
@@ -18,6 +20,7 @@ table may(action: Action, role: Role) -> Bool {
   :mark      | :author or :proofreader          => true
   :alter     | :author                          => true
   :rule      | :editor                          => true
+  :invoice   | :publisher                       => true
   _          | _                                => false
 }
 
@@ -125,4 +128,32 @@ pub fn open_proof(state: State, viewer: Viewer, round: Int) -> Proof {
 // The only marks that a typesetter may see. It's none until the proof is released.
 pub fn corrections(state: State, viewer: Viewer, round: Int) -> List<Mark>? {
   error.found(state.markup(viewer.reader, round)).corrections()
+}
+
+pub fn invoice_count(state: State, viewer: Viewer) -> Size {
+  viewer.permit(:see_money)
+  state.invoices.count_under(viewer.book())
+}
+
+pub fn invoice(state: State, viewer: Viewer, number: Int) -> Invoice {
+  viewer.permit(:see_money)
+  stored = error.found(state.invoices.get((viewer.book(), number)))
+  stored.read(viewer.reader) else panic("a book owns its invoices")
+}
+
+// The sum of the book's invoices, which a rule keeps equal to the last one's total.
+pub fn invoiced(state: State, viewer: Viewer) -> Money {
+  last = invoice_count(state, viewer)
+  if last == 0 { return 0 }
+  stored = state.invoices.get((viewer.book(), last)) else panic("invoices' numbers have no gaps")
+  stored.read(viewer.reader)?.total else panic("a book owns its invoices")
+}
+
+// The round's lines that counted as altered on the invoice before this one.
+pub fn lines_invoiced_before(state: State, viewer: Viewer, round: Int, number: Int) -> LineSet {
+  viewer.permit(:see_money)
+  book = viewer.book()
+  earlier = state.snapshots.all().under((book, round)).before((book, round, number))
+  [stored] = earlier.reversed().limit(1).values() else return LineSet {}
+  stored.read(viewer.reader)?.altered else panic("a book owns its snapshots")
 }

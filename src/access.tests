@@ -13,15 +13,17 @@ const publishers_routes: List<Text> = [
   "/people/*",
   "POST /books",
   "PUT DELETE /books/:book/people/:person",
+  "POST /books/:book/invoices",
 ]
 
-// A book with one proof that's been released, and one whose marks overlap.
+// A book with one proof that's been released and invoiced, and one whose marks overlap.
 fn busy_book(name: Str) -> TestBook {
   book = open_book(name)
   first = book.upload(["{name} first proof"])
   collected = add_mark(book.author, first, :fix, span(1, 0, 1, 4), "{name} collected")
   _ = reclassify(book.editor, collected, :alteration)
   _ = release(book.editor, first)
+  _ = book.invoice()
 
   proof = book.upload(["{name} line one", "{name} line two"])
   _ = add_mark(book.author, proof, :alteration, span(1, 0, 1, 4), "{name} altered")
@@ -41,6 +43,8 @@ fn set_up_book(name: Str) -> Customer {
       (book.typesetter, "{round_routes}/* except {round_routes}/lines {round_routes}/corrections"),
       (book.typesetter, "/books/:book/bill"),
       (book.proofreader, "/books/:book/bill"),
+      (book.typesetter, "/books/:book/invoices/*"),
+      (book.proofreader, "/books/:book/invoices/*"),
       (book.proofreader, editors_routes),
       (book.author, editors_routes),
     ],
@@ -128,7 +132,7 @@ test "someone who has lost their seat can't reach anything in the book" with sce
     expect publisher().delete("{book.path}/people/{leaver.id}").status() == 204
 
     expect leaver.client.get(path).status() == 404
-    for end in ["", "/people", "/proofs", "/bill"] {
+    for end in ["", "/people", "/proofs", "/bill", "/invoices"] {
       expect leaver.client.get(book.path + end).status() == 404
     }
 

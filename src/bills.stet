@@ -21,6 +21,7 @@ pub data BillView {
   charged_lines: Int,
   amount: Money,
   estimate: Charge,
+  invoiced: Money,
 }
 
 BillView is Json
@@ -76,6 +77,7 @@ pub fn bill(state: State, caller: SignedIn<Text>, book: Str) -> BillView {
     charged_lines,
     amount,
     estimate,
+    invoiced: access.invoiced(state, viewer),
   }
 }
 

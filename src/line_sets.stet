@@ -12,6 +12,12 @@ pub fn LineSet.count(self) -> Size {
   @flags.count(flag => flag)
 }
 
+pub fn LineSet.without(self, other: LineSet) -> LineSet {
+  claim every line: Int { result.has(line) == (@has(line) and not other.has(line)) }
+
+  LineSet { flags: List.filled_by(@flags.size, line => @has(line) and not other.has(line)) }
+}
+
 // This doesn't go through each range's lines, since thousands of pending marks may each cover the
 // whole proof.
 pub fn touched_by(ranges: [Range]) -> LineSet {

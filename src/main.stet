@@ -14,6 +14,7 @@ import server/saved_state
 import ./access
 import ./bills
 import ./books
+import ./invoices
 import ./marks
 import ./people
 import ./privacy
@@ -37,6 +38,7 @@ fn add_routes(edit router: http.Router<Text>) {
   rulings.add_routes(edit router)
   releases.add_routes(edit router)
   bills.add_routes(edit router)
+  invoices.add_routes(edit router)
   router.health("/healthz", () => true)
 }
 

@@ -7,6 +7,7 @@ import server/private_rows { Private }
 import ./billing { Contract }
 import ./bills
 import ./books
+import ./invoices
 import ./marks
 import ./markup { Mark }
 import ./paging { Wanted, WantedByNumber }
@@ -27,6 +28,8 @@ pub type Get =
   | overlaps(round: Int)
   | corrections(round: Int, wanted: WantedByNumber)
   | bill
+  | invoices(WantedByNumber)
+  | invoice(number: Int)
 
 type Outcome = replied(Text) | refused(error.Error)
 
@@ -43,6 +46,8 @@ fn reply_to(state: State, caller: SignedIn<Text>, book: Str, get: Get) -> Text {
     :corrections(round, wanted) =>
       json.encode(releases.page_of_corrections(state, caller, book, round, wanted))
     :bill => json.encode(bills.bill(state, caller, book))
+    :invoices(wanted) => json.encode(invoices.page_of_invoices(state, caller, book, wanted))
+    :invoice(number) => json.encode(invoices.one_invoice(state, caller, book, number))
   }
 }
 
@@ -123,6 +128,6 @@ pub fn contract_changes_no_reply(
   prove if get is :mark(_, _) { identical(before, after) }
   prove if get is :overlaps(_) { identical(before, after) }
   prove if get is :corrections(_, _) { identical(before, after) }
-  prove if get is :bill { identical(before, after) }
+  prove if get is :bill | :invoices(_) | :invoice(_) { identical(before, after) }
   proof_only(identical(before, after))
 }

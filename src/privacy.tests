@@ -114,6 +114,8 @@ test "the proofs of privacy know of every GET about a book" {
       "{proof}/overlaps",
       "{proof}/corrections",
       "/books/:book/bill",
+      "/books/:book/invoices",
+      "/books/:book/invoices/:number",
     ]
     for (method, pattern) in served_routes() {
       if method == "GET" and pattern is not "/people" | "/healthz" { expect covered.has(pattern) }

@@ -45,9 +45,9 @@ fn seat_in(path: Str, name: Str, role: Role) -> Worker {
 
 pub fn TestBook.seat(self, name: Str, role: Role) -> Worker { seat_in(@path, name, role) }
 
-// Its contract allows 2 lines free, and charges 1.50 for each of the rest.
-pub fn open_book(title: Str) -> TestBook {
-  contract = `{"free_lines":2,"price_per_line":1.50}`
+// Its contract allows 2 lines free, and charges the price for each of the rest.
+pub fn open_book(title: Str, price: Str = "1.50") -> TestBook {
+  contract = "\{\"free_lines\":2,\"price_per_line\":{price}}"
   reply = publisher().post("/books", "\{\"title\":{json.quote(title)},\"contract\":{contract}}")
   path = "/books/{reply.text_at("id")}"
   TestBook {
@@ -99,6 +99,8 @@ pub fn reject(editor: TestClient, mark: Str) -> Reply {
 pub fn release(editor: TestClient, proof: Str) -> Reply { editor.post("{proof}/release", "") }
 
 pub fn TestBook.bill(self) -> Reply { @author.get("{@path}/bill") }
+
+pub fn TestBook.invoice(self) -> Reply { publisher().post("{@path}/invoices", `{}`) }
 
 pub fn reclassify(editor: TestClient, mark: Str, kind: Kind) -> Reply {
   editor.put("{mark}/kind", json.object().put("kind", kind).finish())

@@ -7,6 +7,7 @@ import server/private_rows { Private, Reader }
 import server/saved_state { Tx }
 import server/store
 import ./billing { Contract }
+import ./ledger { Invoice, Snapshot }
 import ./markup { Mark, Markup }
 import ./ranges { Range }
 
@@ -74,6 +75,12 @@ pub type State {
 
   // By book, round and id.
   pub marks: MarkTable = store.Table(),
+
+  // By book and number.
+  pub invoices: store.Table<(Text, Int), Private<Invoice>> = store.Table(),
+
+  // By book, round and invoice's number.
+  pub snapshots: store.Table<(Text, Int, Int), Private<Snapshot>> = store.Table(),
 }
 
 pub State is store.Tables
@@ -133,7 +140,7 @@ pub State is saved_state.Stored {
   // This runs after every change, whichever route made it. If a rule is broken, nothing is saved.
   fn rules(before: State, after: State, edit tx: Tx) {
     // A new table won't compile until it's listed here.
-    State { people, books, seats, proofs, texts, marks } = after
+    State { people, books, seats, proofs, texts, marks, invoices, snapshots } = after
 
     staffing_is_same = people.all_changes(before.people, (_, _, _) => false)
       and books.all_changes(before.books, (_, _, _) => false)
@@ -245,6 +252,31 @@ pub State is saved_state.Stored {
     kept_approved_alone =
       tx.keeps_rule("two marks that overlap aren't both approved", approved_alone)
     proved require kept_approved_alone
+
+    same_invoices = invoices.all_old_rows(before.invoices, _ => false)
+      and snapshots.all_changes(before.snapshots, ((book, _, number), old_row, _) => {
+        old_row is none and invoices.has((book, number)) and not before.invoices.has((book, number))
+      })
+
+    kept_same_invoices = tx.keeps_rule("an invoice and its lines never change", same_invoices)
+    proved require kept_same_invoices
+
+    invoiced_by_right =
+      invoices.all_changes(before.invoices, (_, _, _) => tx.role >= publisher_rank)
+    kept_invoiced_by_right = tx.keeps_rule("only the publisher issues invoices", invoiced_by_right)
+    proved require kept_invoiced_by_right
+
+    invoices_add_up = invoices.all_changes(before.invoices, ((book, number), _, new_row) => {
+      reader = private_rows.read_as(book)
+      invoice = opened(new_row, reader) else return true
+      if number == 1 { return invoice.amount == invoice.total }
+      last = opened(before.invoices.get((book, number - 1)), reader) else return false
+      invoice.amount == invoice.total - last.total
+    })
+
+    kept_invoices_add_up =
+      tx.keeps_rule("each invoice goes on from the total of the one before it", invoices_add_up)
+    proved require kept_invoices_add_up
 
     // A request may break this one, so it has a message, which is sent with a 409.
     within_quota = marks.all_changes(before.marks, ((book, round, _), old_row, _) => {

@@ -1,5 +1,6 @@
 // These tests break each rule in `State.rules` on purpose. The routes never do, so nothing else
 // would notice if a rule were weakened or removed.
+import ./line_sets
 import ./ranges
 
 // Returns whether the rules let `user_id` make this edit to `before`.
@@ -328,4 +329,55 @@ test "a round starts only after the one before it is released" {
   })
 
   expect is_allowed == (round == 2 and is_released)
+}
+
+fn put_invoice(edit state: State, number: Int, total: billing.Money, amount: billing.Money) {
+  invoice = Invoice {
+    issued_at: Moment.epoch(),
+    rounds: [],
+    altered_lines: 0,
+    charged_lines: 0,
+    total,
+    amount,
+  }
+
+  state.invoices.put(("moby", number), Private("moby", invoice))
+}
+
+fn put_snapshot(edit state: State, round: Int, number: Int, flags: List<Bool>) {
+  snapshot = Snapshot { altered: line_sets.LineSet { flags } }
+  state.snapshots.put(("moby", round, number), Private("moby", snapshot))
+}
+
+fn issue_first(edit state: State) {
+  put_invoice(edit state, 1, 3, 3)
+  put_snapshot(edit state, 1, 1, [false, true])
+}
+
+fn invoiced() -> State {
+  var state = released()
+  issue_first(edit state)
+  state
+}
+
+test "only the publisher issues invoices" {
+  role = each(Role.all)
+  expect allows(released(), role.name, issue_first) == (role is :publisher)
+}
+
+test "an invoice and its lines never change" {
+  expect not allows(invoiced(), "publisher", state => put_invoice(edit state, 1, 0, 0))
+  expect not allows(invoiced(), "publisher", state => state.invoices.remove(("moby", 1)))
+  expect not allows(invoiced(), "publisher", state => state.snapshots.remove(("moby", 1, 1)))
+  for (round, number) in [(1, 1), (2, 1), (1, 0), (1, 2)] {
+    expect not allows(invoiced(), "publisher", state => put_snapshot(edit state, round, number, []))
+  }
+}
+
+test "each invoice goes on from the total of the one before it" {
+  expect allows(invoiced(), "publisher", state => put_invoice(edit state, 2, 0, -3))
+  expect not allows(invoiced(), "publisher", state => put_invoice(edit state, 2, 0, 0))
+  expect not allows(invoiced(), "publisher", state => put_invoice(edit state, 3, 0, -3))
+  expect not allows(released(), "publisher", state => put_invoice(edit state, 0, 0, 0))
+  expect not allows(released(), "publisher", state => put_invoice(edit state, 1, 0, 3))
 }

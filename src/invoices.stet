@@ -1,0 +1,128 @@
+// The publisher invoices what has changed in a book's released rounds.
+import error
+import json { Json }
+import server/http { Created, Reply, Request, Response, SignedIn }
+import server/private_rows { Private }
+import server/verbs { Verbs }
+import ./access { Viewer }
+import ./billing { Money }
+import ./ledger { Invoice, InvoicedRound, Snapshot }
+import ./paging { NumberedPage, WantedByNumber }
+import ./state { database, State }
+
+pub fn add_routes(edit router: http.Router<Text>) {
+  // Issuing reads every mark in the book.
+  router.with(http.Options { cpu: 5s }, group => group.write("POST /books/:book/invoices", issue))
+  router.read("GET /books/:book/invoices", list)
+  router.read("GET /books/:book/invoices/:number", show)
+}
+
+pub data InvoiceView {
+  number: Int,
+  issued_at: Moment,
+  added_lines: Int,
+  removed_lines: Int,
+  altered_lines: Int,
+  charged_lines: Int,
+  total: Money,
+  amount: Money,
+}
+
+InvoiceView is Json
+
+fn view(number: Int, invoice: Invoice) -> InvoiceView {
+  InvoiceView {
+    number,
+    issued_at: invoice.issued_at,
+    added_lines: invoice.rounds.sum(it => it.added),
+    removed_lines: invoice.rounds.sum(it => it.removed),
+    altered_lines: invoice.altered_lines,
+    charged_lines: invoice.charged_lines,
+    total: invoice.total,
+    amount: invoice.amount,
+  }
+}
+
+fn issue(caller: SignedIn<Text>, request: Request, book: Str) -> Response {
+  database.write(request, caller, (state, tx) => {
+    viewer = access.writer_for(state, tx, book)
+    viewer.permit(:invoice)
+    number = state.invoices.count_under(book) + 1
+    surveys = survey_book(state, viewer, number)
+    if surveys.all(it => it.counts.changed() == 0) {
+      fail error.conflict("no line has been added or removed", code: "nothing_to_invoice")
+    }
+
+    rounds = surveys.map(it => it.counts)
+    charge = access.contract(state, viewer).charge(rounds.map(it => it.altered))
+    invoice = Invoice {
+      issued_at: tx.now,
+      rounds,
+      altered_lines: charge.altered_lines,
+      charged_lines: charge.charged_lines,
+      total: charge.amount,
+      amount: charge.amount - access.invoiced(state, viewer),
+    }
+
+    state.invoices.insert((book, number), Private(book, invoice))
+    for survey in surveys {
+      if survey.counts.changed() > 0 {
+        state.snapshots.insert((book, survey.counts.round, number), Private(book, survey.snapshot))
+      }
+    }
+
+    Created(view(number, invoice)).respond()
+  })
+}
+
+data Survey { counts: InvoicedRound, snapshot: Snapshot }
+
+// What the invoice with this number finds in each released round.
+fn survey_book(state: State, viewer: Viewer, number: Int) -> List<Survey> {
+  state.rounds(viewer.book())
+    .filter(round => access.proof(state, viewer, round).is_released())
+    .map(round => survey_round(state, viewer, round, number))
+}
+
+fn survey_round(state: State, viewer: Viewer, round: Int, number: Int) -> Survey {
+  markup = access.markup(state, viewer, round)
+  now = billing.altered_lines(markup)
+  was = access.lines_invoiced_before(state, viewer, round, number)
+  counts = InvoicedRound {
+    round,
+    altered: now.count(),
+    added: now.without(was).count(),
+    removed: was.without(now).count(),
+  }
+
+  Survey { counts, snapshot: Snapshot { altered: now } }
+}
+
+fn list(
+  caller: SignedIn<Text>,
+  request: Request,
+  book: Str,
+  wanted: WantedByNumber,
+) -> NumberedPage<InvoiceView> {
+  database.read(request, state => page_of_invoices(state, caller, book, wanted))
+}
+
+pub fn page_of_invoices(
+  state: State,
+  caller: SignedIn<Text>,
+  book: Str,
+  wanted: WantedByNumber,
+) -> NumberedPage<InvoiceView> {
+  viewer = access.viewer_for(state, caller, book)
+  paging.by_number(access.invoice_count(state, viewer), wanted, number => {
+    view(number, access.invoice(state, viewer, number))
+  })
+}
+
+fn show(caller: SignedIn<Text>, request: Request, book: Str, number: Int) -> InvoiceView {
+  database.read(request, state => one_invoice(state, caller, book, number))
+}
+
+pub fn one_invoice(state: State, caller: SignedIn<Text>, book: Str, number: Int) -> InvoiceView {
+  view(number, access.invoice(state, access.viewer_for(state, caller, book), number))
+}

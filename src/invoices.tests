@@ -1,0 +1,125 @@
+// Most of these follow one book, which has 2 free lines and charges 2.50 for each of the rest.
+import server/scenarios
+import ./scenes {
+  add_mark, approve, hire, open_book, publisher, reclassify, reject, release, span, TestBook,
+  with_server,
+}
+
+with scenarios
+
+const six_lines: List<Text> = ["Line 1", "Line 2", "Line 3", "Line 4", "Line 5", "Line 6"]
+
+// The book, and the paths of its first proof and that proof's marks.
+data Account { book: TestBook, proof: Text, a: Text, b: Text, c: Text, d: Text, e: Text }
+
+fn marked_up() -> Account {
+  book = open_book("moby", price: "2.50")
+  proof = book.upload(six_lines)
+  a = add_mark(book.author, proof, :alteration, span(1, 0, 3, 0))
+  c = add_mark(book.author, proof, :alteration, span(3, 3, 4, 1))
+  b = add_mark(book.author, proof, :alteration, span(3, 0, 3, 2))
+  d = add_mark(book.author, proof, :alteration, span(4, 0, 6, 1))
+  e = add_mark(book.author, proof, :fix, span(5, 0, 5, 1))
+  Account { book, proof, a, b, c, d, e }
+}
+
+fn released() -> Account {
+  account = marked_up()
+  _ = reject(account.book.editor, account.d)
+  _ = approve(account.book.editor, account.a)
+  _ = release(account.book.editor, account.proof)
+  account
+}
+
+fn figures(invoice: scenarios.Reply) -> Text {
+  ["number", "added_lines", "removed_lines", "altered_lines", "charged_lines", "total", "amount"]
+    .map(name => invoice.json_at(name))
+    .join(" ")
+}
+
+fn refusal(reply: scenarios.Reply) -> Text { "{reply.status()} {reply.text_at("error")}" }
+
+test "an open proof's alterations are estimated, and aren't invoiced even if approved" {
+  with_server(() => {
+    Account { book, a, d, .. } = marked_up()
+    expect book.bill().json_at("amount") == "0.00" and book.bill().json_at("invoiced") == "0.00"
+    expect book.bill().json_at("estimate")
+      == `{"altered_lines":6,"free_lines_left":0,"charged_lines":4,"amount":10.00}`
+
+    _ = reject(book.editor, d)
+    _ = approve(book.editor, a)
+    expect book.bill().int_at("altered_lines") == 2 and book.bill().json_at("amount") == "0.00"
+    expect book.bill().json_at("estimate")
+      == `{"altered_lines":4,"free_lines_left":0,"charged_lines":2,"amount":5.00}`
+    expect refusal(book.invoice()) == "409 nothing_to_invoice"
+  })
+}
+
+test "each invoice makes up the difference since the last" {
+  with_server(() => {
+    Account { book, a, b, c, e, .. } = released()
+    first = book.invoice()
+    expect first.status() == 201 and figures(first) == "1 4 0 4 2 5.00 5.00"
+    expect first.text_at("issued_at").starts_with("2027-03-01T09:")
+    expect refusal(book.invoice()) == "409 nothing_to_invoice"
+
+    // C still touches B's line.
+    _ = reclassify(book.editor, b, :fix)
+    expect refusal(book.invoice()) == "409 nothing_to_invoice"
+    _ = reclassify(book.editor, c, :fix)
+    expect figures(book.invoice()) == "2 0 2 2 0 0.00 -5.00"
+    expect book.author.get("{book.path}/invoices/1").body == first.body
+
+    _ = reclassify(book.editor, a, :fix)
+    _ = reclassify(book.editor, c, :alteration)
+    expect figures(book.invoice()) == "3 2 2 2 0 0.00 0.00"
+
+    second = book.upload(six_lines)
+    f = add_mark(book.author, second, :alteration, span(3, 0, 3, 1))
+    _ = approve(book.editor, f)
+    _ = reclassify(book.editor, e, :alteration)
+    expect figures(book.invoice()) == "4 1 0 3 1 2.50 2.50"
+    expect book.bill().json_at("amount") == "5.00" and book.bill().json_at("invoiced") == "2.50"
+  })
+}
+
+test "invoices are listed by number, in pages, and each book numbers its own" {
+  with_server(() => {
+    Account { book, a, c, .. } = released()
+    _ = book.invoice()
+    for mark in [a, c] {
+      _ = reclassify(book.editor, mark, :fix)
+      _ = book.invoice()
+    }
+
+    expect figures(released().book.invoice()) == "1 4 0 4 2 5.00 5.00"
+    page = book.author.get("{book.path}/invoices?limit=2")
+    expect page.int_at("items.size") == 2 and page.int_at("items.1.number") == 2
+    rest = book.author.get("{book.path}/invoices?limit=2&from={page.int_at("next")}")
+    expect rest.int_at("items.0.number") == 3 and rest.json_at("next") == "null"
+  })
+}
+
+test "only the publisher issues an invoice, and only those who see the bill read one" {
+  with_server(() => {
+    (book, outsider) = (released().book, hire("outsider").client)
+    invoices = "{book.path}/invoices"
+    for client in [book.author, book.editor, book.proofreader, book.typesetter] {
+      expect client.post(invoices, `{}`).status() == 403
+    }
+
+    expect outsider.post(invoices, `{}`).status() == 404
+    expect book.invoice().status() == 201
+    for (end, status) in [("", 200), ("/1", 200), ("/0", 404), ("/2", 404)] {
+      for client in [book.author, book.editor, publisher()] {
+        expect client.get(invoices + end).status() == status
+      }
+
+      for client in [book.proofreader, book.typesetter] {
+        expect client.get(invoices + end).status() == 403
+      }
+
+      expect outsider.get(invoices + end).status() == 404
+    }
+  })
+}
