@@ -6,7 +6,7 @@ import server/http { SignedIn }
 import server/private_rows { Reader }
 import server/saved_state { Tx }
 import ./billing { Contract, Money }
-import ./ledger { Invoice }
+import ./ledger { Invoice, Snapshot }
 import ./line_sets { LineSet }
 import ./markup { Mark, Markup }
 import ./state { Book, Line, Proof, publisher_rank, Role, State }
@@ -147,6 +147,14 @@ pub fn invoiced(state: State, viewer: Viewer) -> Money {
   if last == 0 { return 0 }
   stored = state.invoices.get((viewer.book(), last)) else panic("invoices' numbers have no gaps")
   stored.read(viewer.reader)?.total else panic("a book owns its invoices")
+}
+
+// A round whose lines this invoice changed, as the invoice found it.
+pub fn snapshot(state: State, viewer: Viewer, round: Int, number: Int) -> Snapshot {
+  viewer.permit(:see_money)
+  stored = state.snapshots.get((viewer.book(), round, number))
+    else panic("an invoice has a snapshot of each round that it changed")
+  stored.read(viewer.reader) else panic("a book owns its snapshots")
 }
 
 // The round's lines that counted as altered on the invoice before this one.

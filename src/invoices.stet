@@ -85,8 +85,8 @@ fn survey_book(state: State, viewer: Viewer, number: Int) -> List<Survey> {
 }
 
 fn survey_round(state: State, viewer: Viewer, round: Int, number: Int) -> Survey {
-  markup = access.markup(state, viewer, round)
-  now = billing.altered_lines(markup)
+  snapshot = Snapshot.of(access.markup(state, viewer, round))
+  now = snapshot.altered
   was = access.lines_invoiced_before(state, viewer, round, number)
   counts = InvoicedRound {
     round,
@@ -95,7 +95,7 @@ fn survey_round(state: State, viewer: Viewer, round: Int, number: Int) -> Survey
     removed: was.without(now).count(),
   }
 
-  Survey { counts, snapshot: Snapshot { altered: now } }
+  Survey { counts, snapshot }
 }
 
 fn list(

@@ -9,17 +9,18 @@ with scenarios
 
 const six_lines: List<Text> = ["Line 1", "Line 2", "Line 3", "Line 4", "Line 5", "Line 6"]
 
-// The book, and the paths of its first proof and that proof's marks.
+// The book, and the paths of its first proof and that proof's marks. Each mark's replacement is its
+// name.
 data Account { book: TestBook, proof: Text, a: Text, b: Text, c: Text, d: Text, e: Text }
 
 fn marked_up() -> Account {
   book = open_book("moby", price: "2.50")
   proof = book.upload(six_lines)
-  a = add_mark(book.author, proof, :alteration, span(1, 0, 3, 0))
-  c = add_mark(book.author, proof, :alteration, span(3, 3, 4, 1))
-  b = add_mark(book.author, proof, :alteration, span(3, 0, 3, 2))
-  d = add_mark(book.author, proof, :alteration, span(4, 0, 6, 1))
-  e = add_mark(book.author, proof, :fix, span(5, 0, 5, 1))
+  a = add_mark(book.author, proof, :alteration, span(1, 0, 3, 0), "A")
+  c = add_mark(book.author, proof, :alteration, span(3, 3, 4, 1), "C")
+  b = add_mark(book.author, proof, :alteration, span(3, 0, 3, 2), "B")
+  d = add_mark(book.author, proof, :alteration, span(4, 0, 6, 1), "D")
+  e = add_mark(book.author, proof, :fix, span(5, 0, 5, 1), "E")
   Account { book, proof, a, b, c, d, e }
 }
 
@@ -35,6 +36,25 @@ fn figures(invoice: scenarios.Reply) -> Text {
   ["number", "added_lines", "removed_lines", "altered_lines", "charged_lines", "total", "amount"]
     .map(name => invoice.json_at(name))
     .join(" ")
+}
+
+// Each line on a page, as in "+1:3[B,C]" for round 1's line 3, added, with the marks B and C.
+fn Account.lines(self, number: Int, query: Str = "") -> Text {
+  page = @book.author.get("{@book.path}/invoices/{number}/lines{query}")
+  lines = List.filled_by(page.int_at("items.size"), i => {
+    (round, line) = (page.int_at("items.{i}.round"), page.int_at("items.{i}.line"))
+    expect page.text_at("items.{i}.text") == "Line {line}"
+    sign = page.text_at("items.{i}.change").replace("added", "+").replace("removed", "-")
+    names = List.filled_by(page.int_at("items.{i}.marks.size"), k => {
+      id = page.text_at("items.{i}.marks.{k}")
+      @book.author.get("{@book.path}/proofs/{round}/marks/{id}").text_at("replacement")
+    })
+
+    "{sign}{round}:{line}[{names.join(",")}]"
+  })
+
+  next = page.json_at("next")
+  lines.join(" ") + if next == "null" { "" } else { " next {next}" }
 }
 
 fn refusal(reply: scenarios.Reply) -> Text { "{reply.status()} {reply.text_at("error")}" }
@@ -57,7 +77,8 @@ test "an open proof's alterations are estimated, and aren't invoiced even if app
 
 test "each invoice makes up the difference since the last" {
   with_server(() => {
-    Account { book, a, b, c, e, .. } = released()
+    account = released()
+    Account { book, a, b, c, e, .. } = account
     first = book.invoice()
     expect first.status() == 201 and figures(first) == "1 4 0 4 2 5.00 5.00"
     expect first.text_at("issued_at").starts_with("2027-03-01T09:")
@@ -75,11 +96,37 @@ test "each invoice makes up the difference since the last" {
     expect figures(book.invoice()) == "3 2 2 2 0 0.00 0.00"
 
     second = book.upload(six_lines)
-    f = add_mark(book.author, second, :alteration, span(3, 0, 3, 1))
+    f = add_mark(book.author, second, :alteration, span(3, 0, 3, 1), "F")
     _ = approve(book.editor, f)
     _ = reclassify(book.editor, e, :alteration)
     expect figures(book.invoice()) == "4 1 0 3 1 2.50 2.50"
     expect book.bill().json_at("amount") == "5.00" and book.bill().json_at("invoiced") == "2.50"
+
+    // Each invoice's lines are as they were when it was issued.
+    expect account.lines(1) == "+1:1[A] +1:2[A] +1:3[B,C] +1:4[C]"
+    expect account.lines(2) == "-1:3[] -1:4[]"
+    expect account.lines(3) == "-1:1[] -1:2[] +1:3[C] +1:4[C]"
+    expect account.lines(4) == "+1:5[E]"
+  })
+}
+
+test "an invoice's lines come in pages, which run on from one round to the next" {
+  with_server(() => {
+    account = released()
+    Account { book, a, .. } = account
+    _ = book.invoice()
+    expect account.lines(1, "?limit=3") == "+1:1[A] +1:2[A] +1:3[B,C] next 4"
+    expect account.lines(1, "?limit=3&from=4") == "+1:4[C]"
+
+    _ = reclassify(book.editor, a, :fix)
+    _ = release(book.editor, book.upload(six_lines))
+    third = book.upload(six_lines)
+    _ = add_mark(book.author, third, :alteration, span(5, 0, 7, 0), "G")
+    _ = release(book.editor, third)
+    _ = book.invoice()
+    expect account.lines(2, "?limit=2&from=2") == "-1:2[] +3:5[G] next 4"
+    expect account.lines(2, "?limit=2&from=3") == "+3:5[G] +3:6[G]"
+    for from in [5, Int.max_value()] { expect account.lines(2, "?from={from}") == "" }
   })
 }
 
@@ -110,7 +157,14 @@ test "only the publisher issues an invoice, and only those who see the bill read
 
     expect outsider.post(invoices, `{}`).status() == 404
     expect book.invoice().status() == 201
-    for (end, status) in [("", 200), ("/1", 200), ("/0", 404), ("/2", 404)] {
+    for (end, status) in [
+      ("", 200),
+      ("/1", 200),
+      ("/0", 404),
+      ("/2", 404),
+      ("/1/lines", 200),
+      ("/2/lines", 404),
+    ] {
       for client in [book.author, book.editor, publisher()] {
         expect client.get(invoices + end).status() == status
       }

@@ -18,6 +18,16 @@ pub fn LineSet.without(self, other: LineSet) -> LineSet {
   LineSet { flags: List.filled_by(@flags.size, line => @has(line) and not other.has(line)) }
 }
 
+// The lines that are in just one of the two sets, in order.
+pub fn LineSet.differences(self, other: LineSet) -> List<Int> {
+  var lines = List<Int>()
+  for line in 0..max(@flags.size, other.flags.size) {
+    if @has(line) != other.has(line) { lines.push(line) }
+  }
+
+  lines
+}
+
 // This doesn't go through each range's lines, since thousands of pending marks may each cover the
 // whole proof.
 pub fn touched_by(ranges: [Range]) -> LineSet {

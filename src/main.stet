@@ -14,6 +14,7 @@ import server/saved_state
 import ./access
 import ./bills
 import ./books
+import ./invoice_lines
 import ./invoices
 import ./marks
 import ./people
@@ -39,6 +40,7 @@ fn add_routes(edit router: http.Router<Text>) {
   releases.add_routes(edit router)
   bills.add_routes(edit router)
   invoices.add_routes(edit router)
+  invoice_lines.add_routes(edit router)
   router.health("/healthz", () => true)
 }
 

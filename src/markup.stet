@@ -84,7 +84,7 @@ spec fn are_in_order(marks: [Mark]) -> Bool {
 }
 
 // The marks that stand, in the order of the text.
-fn Markup.in_reading_order(self) -> List<Mark> {
+pub fn Markup.in_reading_order(self) -> List<Mark> {
   claim is_permutation(result, @standing())
   claim are_in_order(result)
 

@@ -7,6 +7,7 @@ import server/private_rows { Private }
 import ./billing { Contract }
 import ./bills
 import ./books
+import ./invoice_lines
 import ./invoices
 import ./marks
 import ./markup { Mark }
@@ -30,6 +31,7 @@ pub type Get =
   | bill
   | invoices(WantedByNumber)
   | invoice(number: Int)
+  | invoice_lines(number: Int, wanted: WantedByNumber)
 
 type Outcome = replied(Text) | refused(error.Error)
 
@@ -48,6 +50,8 @@ fn reply_to(state: State, caller: SignedIn<Text>, book: Str, get: Get) -> Text {
     :bill => json.encode(bills.bill(state, caller, book))
     :invoices(wanted) => json.encode(invoices.page_of_invoices(state, caller, book, wanted))
     :invoice(number) => json.encode(invoices.one_invoice(state, caller, book, number))
+    :invoice_lines(number, wanted) =>
+      json.encode(invoice_lines.page_of_lines(state, caller, book, number, wanted))
   }
 }
 
@@ -128,6 +132,9 @@ pub fn contract_changes_no_reply(
   prove if get is :mark(_, _) { identical(before, after) }
   prove if get is :overlaps(_) { identical(before, after) }
   prove if get is :corrections(_, _) { identical(before, after) }
-  prove if get is :bill | :invoices(_) | :invoice(_) { identical(before, after) }
+  prove if get is :bill | :invoices(_) | :invoice(_) | :invoice_lines(_, _) {
+    identical(before, after)
+  }
+
   proof_only(identical(before, after))
 }

@@ -116,6 +116,7 @@ test "the proofs of privacy know of every GET about a book" {
       "/books/:book/bill",
       "/books/:book/invoices",
       "/books/:book/invoices/:number",
+      "/books/:book/invoices/:number/lines",
     ]
     for (method, pattern) in served_routes() {
       if method == "GET" and pattern is not "/people" | "/healthz" { expect covered.has(pattern) }

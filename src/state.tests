@@ -345,7 +345,7 @@ fn put_invoice(edit state: State, number: Int, total: billing.Money, amount: bil
 }
 
 fn put_snapshot(edit state: State, round: Int, number: Int, flags: List<Bool>) {
-  snapshot = Snapshot { altered: line_sets.LineSet { flags } }
+  snapshot = Snapshot { altered: line_sets.LineSet { flags }, was_billed: [true] }
   state.snapshots.put(("moby", round, number), Private("moby", snapshot))
 }
 
