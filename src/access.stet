@@ -76,6 +76,10 @@ pub fn contract(state: State, viewer: Viewer) -> Contract {
   cover(state, viewer).contract else fail not_allowed()
 }
 
+pub fn check_not_closed(state: State, viewer: Viewer) {
+  if state.is_closed(viewer.book()) { fail error.conflict("this book is closed", code: "closed") }
+}
+
 pub fn sees_every_book(caller: SignedIn<Text>) -> Bool { caller.role >= publisher_rank }
 
 pub fn proof(state: State, viewer: Viewer, round: Int) -> Proof {
@@ -122,6 +126,7 @@ pub fn open_proof(state: State, viewer: Viewer, round: Int) -> Proof {
     fail error.conflict("this proof has been released", code: "released")
   }
 
+  if state.is_closed(viewer.book()) { panic("a closed book has no open proof") }
   found
 }
 

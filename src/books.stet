@@ -19,14 +19,26 @@ pub fn add_routes(edit router: http.Router<Text>) {
 }
 
 data NewBook is Json { title: Name, contract: Contract }
-pub data BookView is Json { id: Text, title: Text, your_role: Role, contract: Contract? }
+
+pub data BookView is Json {
+  id: Text,
+  title: Text,
+  your_role: Role,
+  contract: Contract?,
+  closed: Bool,
+}
 
 fn open(caller: Staff<Text>, request: Request, new: NewBook) -> Response {
   database.write(request, caller, (state, tx) => {
     id = tx.new_id()
     state.books.insert(id, Private(id, Book { title: new.title, contract: new.contract }))
-    Created(BookView { id, title: new.title, your_role: :publisher, contract: new.contract })
-      .respond()
+    Created(BookView {
+      id,
+      title: new.title,
+      your_role: :publisher,
+      contract: new.contract,
+      closed: false,
+    }).respond()
   })
 }
 
@@ -35,7 +47,13 @@ pub fn book_view(state: State, caller: SignedIn<Text>, id: Str) -> BookView {
 
   viewer = access.viewer_for(state, caller, id)
   cover = access.cover(state, viewer)
-  BookView { id, title: cover.title, your_role: viewer.role_in_book(), contract: cover.contract }
+  BookView {
+    id,
+    title: cover.title,
+    your_role: viewer.role_in_book(),
+    contract: cover.contract,
+    closed: state.is_closed(id),
+  }
 }
 
 fn show(caller: SignedIn<Text>, request: Request, book: Str) -> BookView {
@@ -74,6 +92,7 @@ spec fn is_view_of(view: BookView, state: State, caller: SignedIn<Text>) -> Bool
   book = state.books.row(view.id)?.read(private_rows.read_as(view.id)) else return false
   sees_money = view.your_role is :publisher | :author | :editor
   view.title == book.title
+    and view.closed == state.is_closed(view.id)
     and state.role_in(view.id, caller.id, caller.role) == view.your_role
     and if sees_money { view.contract == book.contract } else { view.contract is none }
 }

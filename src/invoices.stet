@@ -1,4 +1,4 @@
-// The publisher invoices what has changed in a book's released rounds.
+// The publisher invoices what has changed in a book's released rounds, and at last closes it.
 import error
 import json { Json }
 import server/http { Created, Reply, Request, Response, SignedIn }
@@ -20,6 +20,7 @@ pub fn add_routes(edit router: http.Router<Text>) {
 pub data InvoiceView {
   number: Int,
   issued_at: Moment,
+  final: Bool,
   added_lines: Int,
   removed_lines: Int,
   altered_lines: Int,
@@ -34,6 +35,7 @@ fn view(number: Int, invoice: Invoice) -> InvoiceView {
   InvoiceView {
     number,
     issued_at: invoice.issued_at,
+    final: invoice.is_final,
     added_lines: invoice.rounds.sum(it => it.added),
     removed_lines: invoice.rounds.sum(it => it.removed),
     altered_lines: invoice.altered_lines,
@@ -43,13 +45,21 @@ fn view(number: Int, invoice: Invoice) -> InvoiceView {
   }
 }
 
-fn issue(caller: SignedIn<Text>, request: Request, book: Str) -> Response {
+data NewInvoice is Json { final: Bool = false }
+
+fn issue(caller: SignedIn<Text>, request: Request, book: Str, new: NewInvoice) -> Response {
   database.write(request, caller, (state, tx) => {
     viewer = access.writer_for(state, tx, book)
     viewer.permit(:invoice)
+    access.check_not_closed(state, viewer)
+    if new.final
+        and state.rounds(book).any(round => not access.proof(state, viewer, round).is_released()) {
+      fail error.conflict("a proof hasn't been released", code: "still_open")
+    }
+
     number = state.invoices.count_under(book) + 1
     surveys = survey_book(state, viewer, number)
-    if surveys.all(it => it.counts.changed() == 0) {
+    if not new.final and surveys.all(it => it.counts.changed() == 0) {
       fail error.conflict("no line has been added or removed", code: "nothing_to_invoice")
     }
 
@@ -57,6 +67,7 @@ fn issue(caller: SignedIn<Text>, request: Request, book: Str) -> Response {
     charge = access.contract(state, viewer).charge(rounds.map(it => it.altered))
     invoice = Invoice {
       issued_at: tx.now,
+      is_final: new.final,
       rounds,
       altered_lines: charge.altered_lines,
       charged_lines: charge.charged_lines,
@@ -71,6 +82,7 @@ fn issue(caller: SignedIn<Text>, request: Request, book: Str) -> Response {
       }
     }
 
+    if new.final { state.closings.insert(book, tx.now) }
     Created(view(number, invoice)).respond()
   })
 }

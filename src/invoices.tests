@@ -1,5 +1,5 @@
 // Most of these follow one book, which has 2 free lines and charges 2.50 for each of the rest.
-import server/scenarios
+import server/scenarios { kill, start }
 import ./scenes {
   add_mark, approve, hire, open_book, publisher, reclassify, reject, release, span, TestBook,
   with_server,
@@ -72,10 +72,11 @@ test "an open proof's alterations are estimated, and aren't invoiced even if app
     expect book.bill().json_at("estimate")
       == `{"altered_lines":4,"free_lines_left":0,"charged_lines":2,"amount":5.00}`
     expect refusal(book.invoice()) == "409 nothing_to_invoice"
+    expect refusal(book.close()) == "409 still_open"
   })
 }
 
-test "each invoice makes up the difference since the last" {
+test "each invoice makes up the difference since the last, until a final one closes the book" {
   with_server(() => {
     account = released()
     Account { book, a, b, c, e, .. } = account
@@ -102,11 +103,45 @@ test "each invoice makes up the difference since the last" {
     expect figures(book.invoice()) == "4 1 0 3 1 2.50 2.50"
     expect book.bill().json_at("amount") == "5.00" and book.bill().json_at("invoiced") == "2.50"
 
-    // Each invoice's lines are as they were when it was issued.
+    _ = release(book.editor, second)
+    last = book.close()
+    expect figures(last) == "5 1 0 4 2 5.00 2.50"
+    expect first.json_at("final") == "false" and last.json_at("final") == "true"
+    listed = book.editor.get("{book.path}/invoices")
+    expect listed.int_at("items.size") == 5
+
+    kill()
+    start([])
+    upload = `{"lines":["Line 1"]}`
+    for reply in [
+      book.typesetter.post("{book.path}/proofs", upload),
+      reclassify(book.editor, f, :fix),
+      reclassify(book.editor, f, :alteration),
+      book.invoice(),
+      book.close(),
+    ] {
+      expect refusal(reply) == "409 closed"
+    }
+
+    expect book.author.post("{book.path}/proofs", upload).status() == 403
+    expect reclassify(book.author, f, :fix).status() == 403
+    expect book.editor.post("{book.path}/invoices", `{}`).status() == 403
+    expect refusal(reject(book.editor, f)) == "409 released"
+    for name in ["amount", "estimate.amount", "invoiced"] {
+      expect book.bill().json_at(name) == "5.00"
+    }
+
+    expect book.typesetter.get(book.path).json_at("closed") == "true"
+    expect book.typesetter.get("{account.proof}/corrections").int_at("items.size") == 4
+    expect book.typesetter.get("{second}/corrections").int_at("items.size") == 1
+
+    // Each invoice and its lines are as they were when it was issued.
+    expect book.editor.get("{book.path}/invoices").body == listed.body
     expect account.lines(1) == "+1:1[A] +1:2[A] +1:3[B,C] +1:4[C]"
     expect account.lines(2) == "-1:3[] -1:4[]"
     expect account.lines(3) == "-1:1[] -1:2[] +1:3[C] +1:4[C]"
     expect account.lines(4) == "+1:5[E]"
+    expect account.lines(5) == "+2:3[F]"
   })
 }
 
@@ -127,6 +162,23 @@ test "an invoice's lines come in pages, which run on from one round to the next"
     expect account.lines(2, "?limit=2&from=2") == "-1:2[] +3:5[G] next 4"
     expect account.lines(2, "?limit=2&from=3") == "+3:5[G] +3:6[G]"
     for from in [5, Int.max_value()] { expect account.lines(2, "?from={from}") == "" }
+  })
+}
+
+test "a final invoice needs no lines, and then all see that the book is closed" {
+  with_server(() => {
+    book = open_book("moby")
+    expect book.typesetter.get(book.path).json_at("closed") == "false"
+    expect figures(book.close()) == "1 0 0 0 0 0.00 0.00"
+    expect book.author.get("{book.path}/invoices/1/lines").int_at("items.size") == 0
+
+    latecomer = book.seat("latecomer", :proofreader)
+    for client in [publisher(), book.author, book.editor, book.typesetter, latecomer.client] {
+      expect client.get("/books").json_at("items.0.closed") == "true"
+    }
+
+    expect publisher().delete("{book.path}/people/{latecomer.id}").status() == 204
+    expect publisher().get(open_book("emma").path).json_at("closed") == "false"
   })
 }
 

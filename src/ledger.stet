@@ -6,6 +6,7 @@ import ./markup { Mark, Markup }
 // `total` is what the book's released rounds cost, and `amount` is this invoice's part of that.
 pub data Invoice {
   issued_at: Moment,
+  is_final: Bool,
   rounds: List<InvoicedRound>,
   altered_lines: Int,
   charged_lines: Int,

@@ -45,6 +45,7 @@ fn upload(
   database.write(request, caller, (state, tx) => {
     viewer = access.writer_for(state, tx, book)
     viewer.permit(:upload)
+    access.check_not_closed(state, viewer)
     round = state.proofs.count_under(book) + 1
     if round > 1 and not access.proof(state, viewer, round - 1).is_released() {
       fail error.conflict("the last proof hasn't been released", code: "still_open")

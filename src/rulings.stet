@@ -74,6 +74,7 @@ fn reclassify(
     viewer = access.writer_for(state, tx, book)
     viewer.permit(:rule)
     var mark = access.mark(state, viewer, round, id)
+    access.check_not_closed(state, viewer)
     if new.kind is :alteration and not mark.proposal.is_by_author {
       fail error.conflict("only an author's mark can be an alteration", code: "not_by_author")
     }

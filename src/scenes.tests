@@ -102,6 +102,8 @@ pub fn TestBook.bill(self) -> Reply { @author.get("{@path}/bill") }
 
 pub fn TestBook.invoice(self) -> Reply { publisher().post("{@path}/invoices", `{}`) }
 
+pub fn TestBook.close(self) -> Reply { publisher().post("{@path}/invoices", `{"final":true}`) }
+
 pub fn reclassify(editor: TestClient, mark: Str, kind: Kind) -> Reply {
   editor.put("{mark}/kind", json.object().put("kind", kind).finish())
 }

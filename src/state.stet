@@ -81,6 +81,9 @@ pub type State {
 
   // By book, round and invoice's number.
   pub snapshots: store.Table<(Text, Int, Int), Private<Snapshot>> = store.Table(),
+
+  // When each closed book was closed. It's apart from the invoices, since all may know of it.
+  pub closings: store.Table<Text, Moment> = store.Table(),
 }
 
 pub State is store.Tables
@@ -99,6 +102,8 @@ pub fn State.role_in(self, book: Str, person: Str, rank: Int) -> Role? {
 
   try @seats.get((book, person))
 }
+
+pub fn State.is_closed(self, book: Str) -> Bool { @closings.has(book) }
 
 // The rounds of a book's proofs, from first to last.
 pub fn State.rounds(self, book: Str) -> List<Int> {
@@ -140,7 +145,7 @@ pub State is saved_state.Stored {
   // This runs after every change, whichever route made it. If a rule is broken, nothing is saved.
   fn rules(before: State, after: State, edit tx: Tx) {
     // A new table won't compile until it's listed here.
-    State { people, books, seats, proofs, texts, marks, invoices, snapshots } = after
+    State { people, books, seats, proofs, texts, marks, invoices, snapshots, closings } = after
 
     staffing_is_same = people.all_changes(before.people, (_, _, _) => false)
       and books.all_changes(before.books, (_, _, _) => false)
@@ -277,6 +282,36 @@ pub State is saved_state.Stored {
     kept_invoices_add_up =
       tx.keeps_rule("each invoice goes on from the total of the one before it", invoices_add_up)
     proved require kept_invoices_add_up
+
+    closed_by_final = invoices.all_changes(before.invoices, ((book, _), _, new_row) => {
+      opened(new_row, private_rows.read_as(book))?.is_final == after.is_closed(book)
+    })
+      and closings.all_changes(before.closings, (book, _, _) => {
+        next = (book, before.invoices.count_under(book) + 1)
+        invoices.has(next) and not before.invoices.has(next)
+      })
+
+    kept_closed_by_final =
+      tx.keeps_rule("a final invoice closes its book, and nothing else does", closed_by_final)
+    proved require kept_closed_by_final
+
+    closed_when_released = closings.all_changes(before.closings, (book, _, _) => {
+      reader = private_rows.read_as(book)
+      after.rounds(book)
+        .all(round => opened(proofs.get((book, round)), reader)?.is_released() == true)
+    })
+
+    kept_closed_when_released =
+      tx.keeps_rule("a book isn't closed while it has an open proof", closed_when_released)
+    proved require kept_closed_when_released
+
+    closed_for_good = closings.all_old_rows(before.closings, _ => false)
+      and proofs.all_changes(before.proofs, (key, _, _) => not before.is_closed(key.0))
+      and marks.all_changes(before.marks, (key, _, _) => not before.is_closed(key.0))
+      and invoices.all_changes(before.invoices, (key, _, _) => not before.is_closed(key.0))
+    kept_closed_for_good =
+      tx.keeps_rule("a closed book's proofs, marks and invoices never change", closed_for_good)
+    proved require kept_closed_for_good
 
     // A request may break this one, so it has a message, which is sent with a 409.
     within_quota = marks.all_changes(before.marks, ((book, round, _), old_row, _) => {

@@ -331,9 +331,16 @@ test "a round starts only after the one before it is released" {
   expect is_allowed == (round == 2 and is_released)
 }
 
-fn put_invoice(edit state: State, number: Int, total: billing.Money, amount: billing.Money) {
+fn put_invoice(
+  edit state: State,
+  number: Int,
+  total: billing.Money,
+  amount: billing.Money,
+  is_final: Bool = false,
+) {
   invoice = Invoice {
     issued_at: Moment.epoch(),
+    is_final,
     rounds: [],
     altered_lines: 0,
     charged_lines: 0,
@@ -380,4 +387,37 @@ test "each invoice goes on from the total of the one before it" {
   expect not allows(invoiced(), "publisher", state => put_invoice(edit state, 3, 0, -3))
   expect not allows(released(), "publisher", state => put_invoice(edit state, 0, 0, 0))
   expect not allows(released(), "publisher", state => put_invoice(edit state, 1, 0, 3))
+}
+
+fn close(edit state: State) {
+  put_invoice(edit state, 1, 0, 0, is_final: true)
+  state.closings.put("moby", Moment.epoch())
+}
+
+test "a final invoice closes its book, and nothing else does" {
+  (is_final, is_closed) = (each(false, true), each(false, true))
+  expect (is_final == is_closed) == allows(released(), "publisher", state => {
+    put_invoice(edit state, 1, 0, 0, is_final)
+    if is_closed { state.closings.put("moby", Moment.epoch()) }
+  })
+
+  expect not allows(invoiced(), "publisher", state => state.closings.put("moby", Moment.epoch()))
+}
+
+test "a book isn't closed while it has an open proof" {
+  expect not allows(marked(), "publisher", close)
+}
+
+test "a closed book's proofs, marks and invoices never change" {
+  var closed = released()
+  close(edit closed)
+  altered = Mark { ..new_mark(:author), kind: :alteration, reclassified_by: "editor" }
+  expect not allows(closed, "editor", state => put_mark(edit state, altered))
+  expect not allows(closed, "publisher", state => put_invoice(edit state, 2, 0, 0, is_final: true))
+  expect not allows(closed, "publisher", state => state.closings.remove("moby"))
+  expect not allows(closed, "typesetter", state => {
+    proof = Proof { line_count: 1, uploaded_at: Moment.epoch() }
+    state.proofs.put(("moby", 2), Private("moby", proof))
+    state.texts.put(("moby", 2), Private("moby", ProofText { lines: ["Call me"] }))
+  })
 }
