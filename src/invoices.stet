@@ -4,11 +4,12 @@ import json { Json }
 import server/http { Created, Reply, Request, Response, SignedIn }
 import server/private_rows { Private }
 import server/verbs { Verbs }
-import ./access { Viewer }
+import ./access
 import ./billing { Money }
-import ./ledger { Invoice, InvoicedRound, Snapshot }
+import ./ledger { Invoice }
 import ./paging { NumberedPage, WantedByNumber }
 import ./state { database, State }
+import ./surveys { read_ahead, survey_book }
 
 pub fn add_routes(edit router: http.Router<Text>) {
   // Issuing reads every mark in the book.
@@ -48,6 +49,12 @@ fn view(number: Int, invoice: Invoice) -> InvoiceView {
 data NewInvoice is Json { final: Bool = false }
 
 fn issue(caller: SignedIn<Text>, request: Request, book: Str, new: NewInvoice) -> Response {
+  ahead = database.read(request, state => {
+    viewer = access.viewer_for(state, caller, book)
+    viewer.permit(:invoice)
+    read_ahead(state, viewer)
+  })
+
   database.write(request, caller, (state, tx) => {
     viewer = access.writer_for(state, tx, book)
     viewer.permit(:invoice)
@@ -58,7 +65,7 @@ fn issue(caller: SignedIn<Text>, request: Request, book: Str, new: NewInvoice) -
     }
 
     number = state.invoices.count_under(book) + 1
-    surveys = survey_book(state, viewer, number)
+    surveys = survey_book(state, viewer, number, ahead)
     if not new.final and surveys.all(it => it.counts.changed() == 0) {
       fail error.conflict("no line has been added or removed", code: "nothing_to_invoice")
     }
@@ -85,29 +92,6 @@ fn issue(caller: SignedIn<Text>, request: Request, book: Str, new: NewInvoice) -
     if new.final { state.closings.insert(book, tx.now) }
     Created(view(number, invoice)).respond()
   })
-}
-
-data Survey { counts: InvoicedRound, snapshot: Snapshot }
-
-// What the invoice with this number finds in each released round.
-fn survey_book(state: State, viewer: Viewer, number: Int) -> List<Survey> {
-  state.rounds(viewer.book())
-    .filter(round => access.proof(state, viewer, round).is_released())
-    .map(round => survey_round(state, viewer, round, number))
-}
-
-fn survey_round(state: State, viewer: Viewer, round: Int, number: Int) -> Survey {
-  snapshot = Snapshot.of(access.markup(state, viewer, round))
-  now = snapshot.altered
-  was = access.lines_invoiced_before(state, viewer, round, number)
-  counts = InvoicedRound {
-    round,
-    altered: now.count(),
-    added: now.without(was).count(),
-    removed: was.without(now).count(),
-  }
-
-  Survey { counts, snapshot }
 }
 
 fn list(

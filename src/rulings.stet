@@ -83,6 +83,7 @@ fn reclassify(
       mark.kind = new.kind
       mark.reclassified_by = tx.user_id
       state.marks.put((book, round, id), Private(book, mark))
+      state.revisions.put((book, round), state.revision(book, round) + 1)
     }
 
     http.json_of(200, marks.view(state, viewer, round, mark))

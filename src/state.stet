@@ -76,6 +76,9 @@ pub type State {
   // By book, round and id.
   pub marks: MarkTable = store.Table(),
 
+  // By book and round. It goes up whenever one of the round's marks is reclassified.
+  pub revisions: store.Table<(Text, Int), Int> = store.Table(),
+
   // By book and number.
   pub invoices: store.Table<(Text, Int), Private<Invoice>> = store.Table(),
 
@@ -102,6 +105,8 @@ pub fn State.role_in(self, book: Str, person: Str, rank: Int) -> Role? {
 
   try @seats.get((book, person))
 }
+
+pub fn State.revision(self, book: Str, round: Int) -> Int { @revisions.get((book, round)) else 0 }
 
 pub fn State.is_closed(self, book: Str) -> Bool { @closings.has(book) }
 
@@ -145,7 +150,8 @@ pub State is saved_state.Stored {
   // This runs after every change, whichever route made it. If a rule is broken, nothing is saved.
   fn rules(before: State, after: State, edit tx: Tx) {
     // A new table won't compile until it's listed here.
-    State { people, books, seats, proofs, texts, marks, invoices, snapshots, closings } = after
+    State { people, books, seats, proofs, texts, marks, revisions, invoices, snapshots, closings } =
+      after
 
     staffing_is_same = people.all_changes(before.people, (_, _, _) => false)
       and books.all_changes(before.books, (_, _, _) => false)
@@ -257,6 +263,16 @@ pub State is saved_state.Stored {
     kept_approved_alone =
       tx.keeps_rule("two marks that overlap aren't both approved", approved_alone)
     proved require kept_approved_alone
+
+    // An invoice relies on this to use marks that it read before its change.
+    revised = marks.all_changes(before.marks, ((book, round, _), _, _) => {
+      opened(before.proofs.get((book, round)), private_rows.read_as(book))?.is_released() == false
+        or after.revision(book, round) > before.revision(book, round)
+    }) and revisions.all_changes(before.revisions, (_, was, now) => (now else 0) > (was else 0))
+
+    kept_revised =
+      tx.keeps_rule("a released proof's marks change only with a new revision", revised)
+    proved require kept_revised
 
     same_invoices = invoices.all_old_rows(before.invoices, _ => false)
       and snapshots.all_changes(before.snapshots, ((book, _, number), old_row, _) => {

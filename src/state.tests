@@ -1,7 +1,9 @@
 // These tests break each rule in `State.rules` on purpose. The routes never do, so nothing else
 // would notice if a rule were weakened or removed.
+import ./access
 import ./line_sets
 import ./ranges
+import ./surveys
 
 // Returns whether the rules let `user_id` make this edit to `before`.
 fn allows(before: State, user_id: Str, make_edit: fn(edit State)) -> Bool {
@@ -283,16 +285,35 @@ test "a proof isn't released while its marks overlap" {
 }
 
 test "a released proof's corrections never change" {
-  expect not allows(released(), "author", state => put_mark(edit state, new_mark(:author, "m2")))
-  expect not allows(released(), "author", state => state.marks.remove(("moby", 1, "m1")))
-  expect not allows(released(), "editor", state => put_mark(edit state, ruled(:rejected)))
+  expect not allows(released(), "author", state => revise(edit state, new_mark(:author, "m2")))
+  expect not allows(released(), "author", state => {
+    state.marks.remove(("moby", 1, "m1"))
+    state.revisions.put(("moby", 1), 1)
+  })
+
+  expect not allows(released(), "editor", state => revise(edit state, ruled(:rejected)))
+}
+
+fn revise(edit state: State, mark: Mark) {
+  put_mark(edit state, mark)
+  state.revisions.put(("moby", 1), state.revision("moby", 1) + 1)
+}
+
+test "a released proof's marks change only with a new revision" {
+  altered = Mark { ..new_mark(:author), kind: :alteration, reclassified_by: "editor" }
+  expect not allows(released(), "editor", state => put_mark(edit state, altered))
+
+  var before = released()
+  revise(edit before, altered)
+  expect not allows(before, "editor", state => state.revisions.put(("moby", 1), 0))
+  expect not allows(before, "editor", state => state.revisions.remove(("moby", 1)))
 }
 
 test "only an editor reclassifies a mark, before or after its release" {
   role = each(Role.all)
   altered = Mark { ..new_mark(:author), kind: :alteration, reclassified_by: "editor" }
   for before in [marked(), released()] {
-    expect allows(before, role.name, state => put_mark(edit state, altered)) == (role is :editor)
+    expect allows(before, role.name, state => revise(edit state, altered)) == (role is :editor)
   }
 }
 
@@ -412,7 +433,7 @@ test "a closed book's proofs, marks and invoices never change" {
   var closed = released()
   close(edit closed)
   altered = Mark { ..new_mark(:author), kind: :alteration, reclassified_by: "editor" }
-  expect not allows(closed, "editor", state => put_mark(edit state, altered))
+  expect not allows(closed, "editor", state => revise(edit state, altered))
   expect not allows(closed, "publisher", state => put_invoice(edit state, 2, 0, 0, is_final: true))
   expect not allows(closed, "publisher", state => state.closings.remove("moby"))
   expect not allows(closed, "typesetter", state => {
@@ -420,4 +441,15 @@ test "a closed book's proofs, marks and invoices never change" {
     state.proofs.put(("moby", 2), Private("moby", proof))
     state.texts.put(("moby", 2), Private("moby", ProofText { lines: ["Call me"] }))
   })
+}
+
+test "an invoice doesn't rely on what it read before a release or a new revision" {
+  var now = released()
+  revise(edit now, Mark { ..new_mark(:author), kind: :alteration })
+  tx = saved_state.fake_tx("publisher", Moment.epoch(), publisher_rank)
+  viewer = access.writer_for(now, tx, "moby")
+  for earlier in [marked(), released(), copy now] {
+    found = surveys.survey_book(now, viewer, 1, surveys.read_ahead(earlier, viewer))
+    expect found.map(it => it.counts.altered) == [1]
+  }
 }
