@@ -229,3 +229,12 @@ test "only the publisher issues an invoice, and only those who see the bill read
     }
   })
 }
+
+test "a final invoice that's repeated under its key gets the first reply" {
+  with_server(() => {
+    invoices = "{released().book.path}/invoices"
+    keyed = publisher().with_header("idempotency-key", "closing")
+    first = keyed.post(invoices, `{"final":true}`)
+    expect first.status() == 201 and keyed.post(invoices, `{"final":true}`).body == first.body
+  })
+}

@@ -27,6 +27,7 @@ type Action =
   | reclassify(Pick, Kind)
   | withdraw(Pick)
   | next_round
+  | invoice
   | crash
 
 type Actions = List<Action> where it.size <= 24
@@ -59,8 +60,17 @@ fn ModelMark.clashes_with(self, other: ModelMark) -> Bool {
   @inserts_in(other) or other.inserts_in(self)
 }
 
+// An invoice's line, as it's sent.
+data ModelLine is json.Json { round: Int, line: Int, text: Text, change: Text, marks: List<Text> }
+data ModelInvoice { altered: Set<(Int, Int)>, cents: Int, lines: List<ModelLine> }
+
 // The desk and its model, which take each step together.
-data Twins { book: TestBook, round: Int = 1, marks: List<ModelMark> = [] }
+data Twins {
+  book: TestBook,
+  round: Int = 1,
+  marks: List<ModelMark> = [],
+  invoices: List<ModelInvoice> = [],
+}
 
 fn Twins.proof(self, round: Int) -> Text { "{@book.path}/proofs/{round}" }
 fn Twins.path(self, mark: ModelMark) -> Text { "{@proof(mark.round)}/marks/{mark.id}" }
@@ -124,6 +134,32 @@ fn Twins.next_round(edit self) {
   @round += 1
 }
 
+fn Twins.invoice(edit self) {
+  billed = @marks
+    .filter(mark => mark.round < @round and mark.status == "approved")
+    .sorted_by(mark => (mark.start, mark.end))
+  (now, was) = (lines_altered_by(billed), @invoices.last()?.altered else Set<(Int, Int)>())
+  (added, removed) = (now.difference(was), was.difference(now))
+  reply = @book.invoice()
+  expect reply.status() == if now == was { 409 } else { 201 }
+  if now == was { return }
+
+  cents = cents_for(now.size) - @invoices.sum(it => it.cents)
+  expect reply.int_at("number") == @invoices.size + 1
+  expect reply.int_at("added_lines") == added.size and reply.int_at("removed_lines") == removed.size
+  expect reply.json_at("total") == money(cents_for(now.size))
+  expect reply.json_at("amount") == money(cents)
+  lines = added.union(removed).keys().sorted().map(((round, line)) => ModelLine {
+    round,
+    line: line + 1,
+    text: page[line],
+    change: if added.has((round, line)) { "added" } else { "removed" },
+    marks: billed.filter(mark => lines_altered_by([mark]).has((round, line))).map(mark => mark.id),
+  })
+
+  @invoices.push(ModelInvoice { altered: now, cents, lines })
+}
+
 fn Twins.take_step(edit self, action: Action) {
   match action {
     :alter(first, length) => @mark(true, :alteration, first, length)
@@ -134,6 +170,7 @@ fn Twins.take_step(edit self, action: Action) {
     :reclassify(pick, kind) => @reclassify(@picked(pick) else return, kind)
     :withdraw(pick) => @withdraw(@picked(pick) else return)
     :next_round => @next_round()
+    :invoice => @invoice()
     :crash => {
       kill()
       start([])
@@ -168,6 +205,20 @@ fn Twins.compare_bills(self) {
   estimated = lines_altered_by(@marks.filter(mark => mark.status != "rejected"))
   expect bill.int_at("estimate.altered_lines") == estimated.size
   expect bill.json_at("estimate.amount") == money(cents_for(estimated.size))
+  expect bill.json_at("invoiced") == money(@invoices.sum(it => it.cents))
+}
+
+fn Twins.compare_invoice_lines(self) {
+  for i, invoice in @invoices {
+    var next = "1"
+    for chunk in invoice.lines.chunks(3) {
+      sent = @book.author.get("{@book.path}/invoices/{i + 1}/lines?limit=3&from={next}")
+      expect sent.json_at("items") == json.encode(chunk)
+      next = sent.json_at("next")
+    }
+
+    expect next == "null"
+  }
 }
 
 fn Twins.compare_corrections(self) {
@@ -187,12 +238,35 @@ test "the desk agrees with a plain model" (actions: Actions) {
   with_server(() => {
     var twins = Twins { book: open_book("moby") }
     _ = twins.book.upload(page)
-    for action in actions + [Action.next_round] {
+    for action in actions + [Action.next_round, Action.invoice] {
       twins.take_step(action)
       twins.compare_bills()
     }
 
     twins.compare_corrections()
+    twins.compare_invoice_lines()
+  })
+}
+
+type Disputes = List<(Pick, Kind, Bool)> where it.size <= 12
+
+// The sequences above seldom reclassify a mark that's been invoiced.
+test "invoices agree with the model however their marks are reclassified" (disputes: Disputes) {
+  set_time_limit(5m)
+  with_server(() => {
+    var twins = Twins { book: open_book("moby") }
+    _ = twins.book.upload(page)
+    for _ in 0..2 {
+      for action in [Action.alter(4, 5), :alter(0, 4), :next_round] { twins.take_step(action) }
+    }
+
+    for (pick, kind, is_invoiced) in disputes {
+      twins.take_step(:reclassify(pick, kind))
+      if is_invoiced { twins.invoice() }
+    }
+
+    twins.compare_bills()
+    twins.compare_invoice_lines()
   })
 }
 
@@ -230,5 +304,36 @@ test "whatever fails, a release reaches both the typesetter and the bill, or nei
     is_collected = book.typesetter.get("{proof}/corrections").status() == 200
     if reply.end is :status(200) { expect is_collected }
     expect book.bill().json_at("amount") == if is_collected { "1.50" } else { "0.00" }
+  })
+}
+
+test "whatever fails, and whoever acts at once, a closed book's invoices add up to its bill" {
+  set_time_limit(5m)
+  with_server(() => {
+    book = open_book("moby")
+    proof = book.upload(page)
+    _ = add_mark(book.author, proof, :alteration, span(1, 0, 3, 1))
+    disputed = add_mark(book.author, proof, :alteration, span(4, 0, 4, 1))
+    _ = release(book.editor, proof)
+    replies = simulate(() => tasks.map_index(3, i => match i {
+      0 => reclassify(book.editor, disputed, :fix)
+      1 => book.invoice()
+      else => book.close()
+    }))
+
+    _ = book.close()
+    listed = book.author.get("{book.path}/invoices")
+    for reply in replies {
+      if reply.end is :status(201) { expect listed.contains(reply.body) }
+    }
+
+    count = listed.int_at("items.size")
+    var cents = 0
+    for i in 0..count {
+      cents += listed.json_at("items.{i}.amount").replace(".", "").to_int() else panic("it's money")
+      expect listed.json_at("items.{i}.final") == "{i == count - 1}"
+    }
+
+    expect book.bill().json_at("amount") == money(cents)
   })
 }
