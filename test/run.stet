@@ -1,4 +1,5 @@
-// Takes the built server through its largest proof, with the most marks that a person may make.
+// Takes the built server through its largest proof, with the most marks that a person may make,
+// and then invoices a book with the most lines.
 //
 // It starts in an empty folder, with the program's path in PROGRAM, a free port in PORT, and its
 // address in URL.
@@ -58,6 +59,57 @@ fn check(holds: Bool, what: Str) {
   if not holds { panic("expected that {what}") }
 }
 
+fn open_dear_book() -> Text {
+  terms = `{"title":"Emma","contract":{"free_lines":0,"price_per_line":1000000}}`
+  client(publisher_token).post_json<Made>("/books", terms).id
+}
+
+fn short_lines() -> Text {
+  json.object().put("lines", List.filled(line_count, "a")).finish()
+}
+
+// Each of the author's marks covers all of the proof.
+fn estimate_rivals() {
+  book = open_dear_book()
+  author = seat(book, "author")
+  _ = seat(book, "editor").post_json<json.Tree>("/books/{book}/proofs", short_lines())
+  everything = mark("alteration", 1, line_count + 1, "b")
+  _ = tasks.map_index(mark_count, 32, _ => {
+    author.post_json<Made>("/books/{book}/proofs/1/marks", everything)
+  })
+
+  bill = json.parse(author.get("/books/{book}/bill").body)
+  check(bill.at("estimate").at("altered_lines").int() == line_count, "each line is estimated once")
+}
+
+fn invoice_largest_book() {
+  (book, lines) = (open_dear_book(), short_lines())
+  (publisher, author, editor) =
+    (client(publisher_token), seat(book, "author"), seat(book, "editor"))
+  everything = mark("alteration", 1, line_count + 1, "b")
+  for round in 1..=50 {
+    _ = editor.post_json<json.Tree>("/books/{book}/proofs", lines)
+    _ = author.post_json<Made>("/books/{book}/proofs/{round}/marks", everything)
+    _ = editor.post("/books/{book}/proofs/{round}/release", :empty)
+  }
+
+  first = publisher.post_json<json.Tree>("/books/{book}/invoices", `{}`)
+  check(first.at("added_lines").int() == 5_000_000, "every line is added")
+  check(first.at("amount").json() == "5000000000000.00", "every line is charged")
+  for (from, round, line) in [(1, 1, 1), (4_999_001, 50, 99_001)] {
+    page = json.parse(author.get("/books/{book}/invoices/1/lines?limit=1000&from={from}").body)
+    top = page.at("items").item(0)
+    check(top.at("round").int() == round and top.at("line").int() == line, "lines are in order")
+    check(page.at("items").items().count() == 1_000, "the page is full")
+  }
+
+  last = publisher.post_json<json.Tree>("/books/{book}/invoices", `{"final":true}`)
+  check(last.at("total").json() == "5000000000000.00", "the total is the same")
+  check(last.at("amount").json() == "0.00", "nothing is charged twice")
+  no_lines = json.parse(author.get("/books/{book}/invoices/2/lines").body)
+  check(no_lines.at("items").items().count() == 0, "the final invoice has no lines")
+}
+
 fn main() {
   var server = start()
   terms = `{"title":"Moby","contract":{"free_lines":100,"price_per_line":2.50}}`
@@ -111,5 +163,8 @@ fn main() {
   check(collected == mark_count, "every approved mark is collected")
   bill = json.parse(author.get("/books/{book}/bill").body)
   check(bill.at("amount").json() == "249737.50", "99,895 lines are charged")
+
+  estimate_rivals()
+  invoice_largest_book()
   check(exec.stop(server, :term, 10s) is :exited(0), "the server stops cleanly")
 }
