@@ -4,6 +4,7 @@ import server/http { Request, SignedIn }
 import server/private_rows
 import server/verbs { Verbs }
 import ./access { Viewer }
+import ./accounts
 import ./billing { Charge, Contract, Money }
 import ./line_sets { LineSet }
 import ./state { database, State }
@@ -44,7 +45,7 @@ pub fn bill(state: State, caller: SignedIn<Text>, book: Str) -> BillView {
 
   claim if succeeds { result.rounds.all_distinct(it => it.round) }
   claim if succeeds {
-    every it in result.rounds { is_true_count(state, book, it) }
+    every it in result.rounds { is_true_count(state, book, it.round, it.altered_lines) }
   }
 
   // The author pays their own contract's price for each of those beyond its allowance.
@@ -58,6 +59,16 @@ pub fn bill(state: State, caller: SignedIn<Text>, book: Str) -> BillView {
       and result.free_lines_left == max(result.contract.free_lines - altered, 0)
       and result.charged_lines == max(altered - result.contract.free_lines, 0)
       and result.amount.units == result.charged_lines * result.contract.price_per_line.units
+  }
+
+  // accounts.stet proves that the last invoice's total is the sum of all of their amounts.
+  claim if succeeds {
+    last = state.invoices.count_under(book)
+    if last == 0 {
+      result.invoiced == 0
+    } else {
+      accounts.invoice_at(state, book, last)?.total == result.invoiced
+    }
   }
 
   viewer = access.viewer_for(state, caller, book)
@@ -85,11 +96,13 @@ data RoundCount { view: RoundView, estimated_lines: Size }
 
 fn count_round(state: State, viewer: Viewer, round: Int) -> RoundCount {
   claim if succeeds {
-    result.view.round == round and is_true_count(state, viewer.book(), result.view)
+    result.view.round == round
+      and is_true_count(state, viewer.book(), round, result.view.altered_lines)
   }
 
   markup = access.markup(state, viewer, round)
   lines = billing.altered_lines(markup)
+  proof counts_truly(state, viewer.book(), round, lines)
   RoundCount {
     view: RoundView { round, altered_lines: lines.count() },
     estimated_lines: billing.estimated_lines(markup).count(),
@@ -97,7 +110,7 @@ fn count_round(state: State, viewer: Viewer, round: Int) -> RoundCount {
 }
 
 // Whether a stored alteration that's been approved touches the line.
-spec fn is_altered(state: State, book: Str, round: Int, line: Int) -> Bool {
+pub spec fn is_altered(state: State, book: Str, round: Int, line: Int) -> Bool {
   any id: Text {
     state.approved_at(private_rows.read_as(book), round, id) is some(mark)
       and mark.kind is :alteration
@@ -106,9 +119,15 @@ spec fn is_altered(state: State, book: Str, round: Int, line: Int) -> Bool {
 }
 
 // It counts a set, so a line counts once however many alterations touch it.
-spec fn is_true_count(state: State, book: Str, view: RoundView) -> Bool {
+pub spec fn is_true_count(state: State, book: Str, round: Int, count: Int) -> Bool {
   any lines: LineSet {
-    lines.count() == view.altered_lines
-      and every line: Int { lines.has(line) == is_altered(state, book, view.round, line) }
+    lines.flags.count_of(true) == count
+      and every line: Int { lines.has(line) == is_altered(state, book, round, line) }
+  }
+}
+
+pub proof fn counts_truly(state: State, book: Str, round: Int, lines: LineSet) {
+  claim if every line: Int { lines.has(line) == is_altered(state, book, round, line) } {
+    is_true_count(state, book, round, lines.flags.count_of(true))
   }
 }

@@ -20,6 +20,8 @@ pub fn LineSet.without(self, other: LineSet) -> LineSet {
 
 // The lines that are in just one of the two sets, in order.
 pub fn LineSet.differences(self, other: LineSet) -> List<Int> {
+  claim every line: Int { result.has(line) == (@has(line) != other.has(line)) }
+
   var lines = List<Int>()
   for line in 0..max(@flags.size, other.flags.size) {
     if @has(line) != other.has(line) { lines.push(line) }

@@ -6,6 +6,7 @@ import json { Json }
 import server/private_rows { Private, Reader }
 import server/saved_state { Tx }
 import server/store
+import ./accounts
 import ./billing { Contract }
 import ./ledger { Invoice, Snapshot }
 import ./markup { Mark, Markup }
@@ -344,6 +345,8 @@ pub State is saved_state.Stored {
     if not tx.skips_proof {
       prove if before.is_sound() { after.is_sound() } by { change_keeps_sound(before, after) }
       proved require if before.is_sound() { after.is_sound() }
+      proved require if accounts.are_chained(before) { accounts.are_chained(after) }
+      proved require accounts.issues_true_totals(before, after)
     }
   }
 }
