@@ -136,11 +136,15 @@ pub fn corrections(state: State, viewer: Viewer, round: Int) -> List<Mark>? {
 }
 
 pub fn invoice_count(state: State, viewer: Viewer) -> Size {
+  claim if succeeds { viewer.role is not :proofreader | :typesetter }
+
   viewer.permit(:see_money)
   state.invoices.count_under(viewer.book())
 }
 
 pub fn invoice(state: State, viewer: Viewer, number: Int) -> Invoice {
+  claim if succeeds { viewer.role is not :proofreader | :typesetter }
+
   viewer.permit(:see_money)
   stored = error.found(state.invoices.get((viewer.book(), number)))
   stored.read(viewer.reader) else panic("a book owns its invoices")

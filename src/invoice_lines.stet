@@ -3,6 +3,7 @@ import json { Json }
 import server/http { Request, SignedIn }
 import server/verbs { Verbs }
 import ./access { Viewer }
+import ./ledger { InvoicedRound }
 import ./markup { Mark }
 import ./paging { NumberedPage, WantedByNumber }
 import ./state { database, State }
@@ -25,7 +26,6 @@ fn list(
   database.read(request, state => page_of_lines(state, caller, book, number, wanted))
 }
 
-// An invoice may have millions of lines, so this reads only the rounds that are on the page.
 pub fn page_of_lines(
   state: State,
   caller: SignedIn<Text>,
@@ -34,8 +34,20 @@ pub fn page_of_lines(
   wanted: WantedByNumber,
 ) -> NumberedPage<ChangedLine> {
   viewer = access.viewer_for(state, caller, book)
+  invoice = access.invoice(state, viewer, number)
+  fill_page(state, viewer, number, invoice.rounds, wanted)
+}
+
+// An invoice may have millions of lines, so this reads only the rounds that are on the page.
+fn fill_page(
+  state: State,
+  viewer: Viewer,
+  number: Int,
+  rounds: [InvoicedRound],
+  wanted: WantedByNumber,
+) -> NumberedPage<ChangedLine> {
   var items = List<ChangedLine>(), passed = 0
-  for counts in access.invoice(state, viewer, number).rounds {
+  for counts in rounds {
     start = max(wanted.from - 1 - passed, 0)
     size = min(counts.changed() - start, wanted.limit - items.size)
     if size > 0 {

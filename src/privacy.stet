@@ -1,5 +1,5 @@
 // Proves that no GET tells a typesetter anything about unreleased marks, or tells a typesetter or a
-// proofreader anything about the contract. Nothing calls this code.
+// proofreader anything about the contract or the invoices. Nothing calls this code.
 import error
 import json { Json }
 import server/http { SignedIn }
@@ -92,6 +92,21 @@ pub fn open_marks_change_no_reply(
     proof gathers_only_its_own(was.marks, state.marks, reader, asked)
   }
 
+  // All of the routes together are too much for one search, so each gets its own.
+  prove if is_secret and get is :books(_) { identical(before, after) }
+  prove if is_secret and get is :book { identical(before, after) }
+  prove if is_secret and get is :seats(_) { identical(before, after) }
+  prove if is_secret and get is :proofs { identical(before, after) }
+  prove if is_secret and get is :lines(_, _) { identical(before, after) }
+  prove if is_secret and get is :marks(_, _) { identical(before, after) }
+  prove if is_secret and get is :mark(_, _) { identical(before, after) }
+  prove if is_secret and get is :overlaps(_) { identical(before, after) }
+  prove if is_secret and get is :corrections(_, _) { identical(before, after) }
+  prove if is_secret and get is :bill { identical(before, after) }
+  prove if is_secret and get is :invoices(_) { identical(before, after) }
+  prove if is_secret and get is :invoice(_) { identical(before, after) }
+  prove if is_secret and get is :invoice_lines(_, _) { identical(before, after) }
+
   proof_only(not is_secret or identical(before, after))
 }
 
@@ -132,9 +147,55 @@ pub fn contract_changes_no_reply(
   prove if get is :mark(_, _) { identical(before, after) }
   prove if get is :overlaps(_) { identical(before, after) }
   prove if get is :corrections(_, _) { identical(before, after) }
-  prove if get is :bill | :invoices(_) | :invoice(_) | :invoice_lines(_, _) {
-    identical(before, after)
+  prove if get is :bill { identical(before, after) }
+  prove if get is :invoices(_) { identical(before, after) }
+  prove if get is :invoice(_) { identical(before, after) }
+  prove if get is :invoice_lines(_, _) { identical(before, after) }
+
+  proof_only(identical(before, after))
+}
+
+// Other invoices, or none, make no difference to the book's typesetter or proofreader. Only whether
+// the book is closed is left as it was.
+pub fn invoices_change_no_reply(
+  edit state: State,
+  caller: SignedIn<Text>,
+  book: Str,
+  get: Get,
+  other: State,
+) -> ProofOnly<Bool> fails nothing {
+  claim result
+
+  seat = state.seats.get((book, caller.id))
+  if caller.role >= publisher_rank or seat is not some(:typesetter | :proofreader) {
+    return proof_only(true)
   }
+
+  spec was = state
+  before = outcome_of(state, caller, book, get)
+  state.invoices = copy other.invoices
+  state.snapshots = copy other.snapshots
+  after = outcome_of(state, caller, book, get)
+  prove if get is :books(wanted)
+      and books.page_of_books(was, caller, wanted) returns a
+      and books.page_of_books(state, caller, wanted) returns b {
+    identical(a, b)
+  }
+
+  // All of the routes together are too much for one search, so each gets its own.
+  prove if get is :books(_) { identical(before, after) }
+  prove if get is :book { identical(before, after) }
+  prove if get is :seats(_) { identical(before, after) }
+  prove if get is :proofs { identical(before, after) }
+  prove if get is :lines(_, _) { identical(before, after) }
+  prove if get is :marks(_, _) { identical(before, after) }
+  prove if get is :mark(_, _) { identical(before, after) }
+  prove if get is :overlaps(_) { identical(before, after) }
+  prove if get is :corrections(_, _) { identical(before, after) }
+  prove if get is :bill { identical(before, after) }
+  prove if get is :invoices(_) { identical(before, after) }
+  prove if get is :invoice(_) { identical(before, after) }
+  prove if get is :invoice_lines(_, _) { identical(before, after) }
 
   proof_only(identical(before, after))
 }

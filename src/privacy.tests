@@ -99,6 +99,21 @@ test "a typesetter or a proofreader can't tell what the contract says" {
   })
 }
 
+test "a typesetter or a proofreader can't tell that an invoice was issued" {
+  set_time_limit(5m)
+  two_worlds.run(with_server, worlds => {
+    book = small_book(:proofreader)
+    proof = book.upload(["Call me"])
+    _ = add_mark(book.seat("author", :author).client, proof, :alteration, span(1, 0, 1, 4))
+    _ = release(book.editor, proof)
+    _ = worlds.secretly(
+      owner: publisher(),
+      outsiders: [book.proofreader, book.typesetter],
+      () => book.invoice(),
+    )
+  })
+}
+
 // If this fails for a new route, give it a case of `Get` before you list it here.
 test "the proofs of privacy know of every GET about a book" {
   with_server(() => {
