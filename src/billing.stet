@@ -55,11 +55,10 @@ pub fn estimated_lines(markup: Markup) -> LineSet {
   }))
 }
 
-// A release never bills an author for a line that the estimate didn't warn them of.
-pub proof fn release_keeps_within_estimate(markup: Markup, line: Int) {
-  claim if altered_lines(Markup { ..markup, is_released: true }).has(line) {
-    estimated_lines(markup).has(line)
-  }
+// A release bills an author for just the lines that the estimate warned them of.
+pub proof fn release_bills_the_estimate(markup: Markup, line: Int) {
+  claim altered_lines(Markup { ..markup, is_released: true }).has(line)
+    == estimated_lines(markup).has(line)
 }
 
 pub data Charge { altered_lines: Int, free_lines_left: Int, charged_lines: Int, amount: Money }

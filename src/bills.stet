@@ -103,10 +103,15 @@ fn count_round(state: State, viewer: Viewer, round: Int) -> RoundCount {
   markup = access.markup(state, viewer, round)
   lines = billing.altered_lines(markup)
   proof counts_truly(state, viewer.book(), round, lines)
-  RoundCount {
-    view: RoundView { round, altered_lines: lines.count() },
-    estimated_lines: billing.estimated_lines(markup).count(),
+
+  // A released proof has no pending marks, so its lines needn't be found twice.
+  estimated = if markup.is_released {
+    lines.count()
+  } else {
+    billing.estimated_lines(markup).count()
   }
+
+  RoundCount { view: RoundView { round, altered_lines: lines.count() }, estimated_lines: estimated }
 }
 
 // Whether a stored alteration that's been approved touches the line.
