@@ -119,6 +119,11 @@ pub fn markup(state: State, viewer: Viewer, round: Int) -> Markup {
   error.found(state.markup(viewer.reader, round))
 }
 
+pub fn has_approved_rival(state: State, viewer: Viewer, round: Int, marked: Mark) -> Bool {
+  viewer.permit(:see_marks)
+  error.found(state.has_approved_rival(viewer.reader, round, marked))
+}
+
 // A proof that's still taking marks and rulings.
 pub fn open_proof(state: State, viewer: Viewer, round: Int) -> Proof {
   found = proof(state, viewer, round)

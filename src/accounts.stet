@@ -20,6 +20,8 @@ pub spec fn are_released_rounds(rounds: [InvoicedRound], state: State, book: Str
 // Whether its total is the contract's price for each of those rounds' lines beyond the one
 // allowance. surveys.stet proves each round's count of them.
 pub spec fn has_true_total(invoice: Invoice, state: State, book: Str) -> Bool {
+  opaque
+
   contract = state.books.row(book)?.read(private_rows.read_as(book))?.contract else return false
   are_released_rounds(invoice.rounds, state, book)
     and invoice.altered_lines == invoice.rounds.sum(it => it.altered)

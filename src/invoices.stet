@@ -4,9 +4,10 @@ import json { Json }
 import server/http { Created, Reply, Request, Response, SignedIn }
 import server/private_rows { Private }
 import server/verbs { Verbs }
-import ./access
+import ./access { Viewer }
+import ./accounts
 import ./billing { Money }
-import ./ledger { Invoice }
+import ./ledger { Invoice, InvoicedRound }
 import ./paging { NumberedPage, WantedByNumber }
 import ./state { database, State }
 import ./surveys { read_ahead, survey_book }
@@ -70,18 +71,7 @@ fn issue(caller: SignedIn<Text>, request: Request, book: Str, new: NewInvoice) -
       fail error.conflict("no line has been added or removed", code: "nothing_to_invoice")
     }
 
-    rounds = surveys.map(it => it.counts)
-    charge = access.contract(state, viewer).charge(rounds.map(it => it.altered))
-    invoice = Invoice {
-      issued_at: tx.now,
-      is_final: new.final,
-      rounds,
-      altered_lines: charge.altered_lines,
-      charged_lines: charge.charged_lines,
-      total: charge.amount,
-      amount: charge.amount - access.invoiced(state, viewer),
-    }
-
+    invoice = priced(state, viewer, surveys.map(it => it.counts), tx.now, new.final)
     state.invoices.insert((book, number), Private(book, invoice))
     for survey in surveys {
       if survey.counts.changed() > 0 {
@@ -92,6 +82,29 @@ fn issue(caller: SignedIn<Text>, request: Request, book: Str, new: NewInvoice) -
     if new.final { state.closings.insert(book, tx.now) }
     Created(view(number, invoice)).respond()
   })
+}
+
+fn priced(
+  state: State,
+  viewer: Viewer,
+  rounds: List<InvoicedRound>,
+  issued_at: Moment,
+  is_final: Bool,
+) -> Invoice {
+  claim if succeeds and accounts.are_released_rounds(rounds, state, viewer.book()) {
+    accounts.has_true_total(result, state, viewer.book())
+  }
+
+  charge = access.contract(state, viewer).charge(rounds.map(it => it.altered))
+  Invoice {
+    issued_at,
+    is_final,
+    rounds,
+    altered_lines: charge.altered_lines,
+    charged_lines: charge.charged_lines,
+    total: charge.amount,
+    amount: charge.amount - access.invoiced(state, viewer),
+  }
 }
 
 fn list(

@@ -48,7 +48,7 @@ fn rule(
     viewer.permit(:rule)
     _ = access.open_proof(state, viewer, round)
     var mark = access.mark(state, viewer, round, id)
-    if new.verdict is :approved and access.markup(state, viewer, round).has_approved_rival(mark) {
+    if new.verdict is :approved and access.has_approved_rival(state, viewer, round, mark) {
       fail error.conflict("it overlaps an approved mark, so reject that first", code: "overlaps")
     }
 

@@ -137,6 +137,21 @@ pub fn State.markup(self, reader: Reader, round: Int) -> Markup? {
   Markup { marks: gather(@marks, reader, round), is_released: proof.is_released() }
 }
 
+// It's none if the book has no such round.
+pub fn State.has_approved_rival(self, reader: Reader, round: Int, mark: Mark) -> Bool? {
+  claim (result is none) == (@proofs.row((reader.owner, round)) is none)
+  claim if result is some(found) {
+    found == any id: Text {
+      mark_at(@marks, reader, round, id) is some(other)
+        and other.id != mark.id
+        and other.is_ruled_approved()
+        and other.range().overlaps(mark.range())
+    }
+  }
+
+  @markup(reader, round)?.has_approved_rival(mark)
+}
+
 pub spec fn State.is_released(self, reader: Reader, round: Int) -> Bool {
   @proofs.row((reader.owner, round))?.read(reader) is some(proof) and proof.release is not none
 }
@@ -258,7 +273,7 @@ pub State is saved_state.Stored {
       mark = opened(new_row, reader) else return true
       not mark.is_ruled_approved()
         or opened(old_row, reader)?.is_ruled_approved() == true
-        or after.markup(reader, round)?.has_approved_rival(mark) == false
+        or after.has_approved_rival(reader, round, mark) == false
     })
 
     kept_approved_alone =
