@@ -131,7 +131,7 @@ pub spec fn is_true_count(state: State, book: Str, round: Int, count: Int) -> Bo
   }
 }
 
-pub proof fn counts_truly(state: State, book: Str, round: Int, lines: LineSet) {
+proof fn counts_truly(state: State, book: Str, round: Int, lines: LineSet) {
   claim if every line: Int { lines.has(line) == is_altered(state, book, round, line) } {
     is_true_count(state, book, round, lines.flags.count_of(true))
   }

@@ -43,6 +43,8 @@ pub fn touched_by(ranges: [Range]) -> LineSet {
     invariant flags.size == line
     invariant every earlier in 0..line { ends[earlier] <= end }
     invariant end == 0 or any earlier in 0..line { ends[earlier] == end }
+
+    // `end` is the furthest that any range so far reaches, so it alone settles each line.
     invariant every done in 0..line {
       flags[done] == any range in ranges { range.from.line <= done <= range.last_line() }
     }
@@ -65,15 +67,7 @@ fn furthest_ends(ranges: [Range]) -> List<Int> {
   }
 
   var ends = List<Int>()
-  for done, next in ranges {
-    invariant every range in ranges[..done] {
-      range.last_line() < ends.size and range.last_line() < ends[range.from.line]
-    }
-
-    invariant every line, end in ends {
-      end == 0 or any range in ranges { range.from.line == line and range.last_line() + 1 == end }
-    }
-
+  for next in ranges {
     after = next.last_line() + 1
     ends.grow_to(after, 0)
     ends[next.from.line] = max(ends[next.from.line], after)

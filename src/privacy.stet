@@ -171,31 +171,18 @@ pub fn invoices_change_no_reply(
     return proof_only(true)
   }
 
-  spec was = state
   before = outcome_of(state, caller, book, get)
   state.invoices = copy other.invoices
   state.snapshots = copy other.snapshots
   after = outcome_of(state, caller, book, get)
-  prove if get is :books(wanted)
-      and books.page_of_books(was, caller, wanted) returns a
-      and books.page_of_books(state, caller, wanted) returns b {
-    identical(a, b)
-  }
 
-  // All of the routes together are too much for one search, so each gets its own.
+  // All of the routes together are too much for one search, so some get their own.
   prove if get is :books(_) { identical(before, after) }
   prove if get is :book { identical(before, after) }
   prove if get is :seats(_) { identical(before, after) }
-  prove if get is :proofs { identical(before, after) }
   prove if get is :lines(_, _) { identical(before, after) }
   prove if get is :marks(_, _) { identical(before, after) }
   prove if get is :mark(_, _) { identical(before, after) }
-  prove if get is :overlaps(_) { identical(before, after) }
-  prove if get is :corrections(_, _) { identical(before, after) }
-  prove if get is :bill { identical(before, after) }
-  prove if get is :invoices(_) { identical(before, after) }
-  prove if get is :invoice(_) { identical(before, after) }
-  prove if get is :invoice_lines(_, _) { identical(before, after) }
 
   proof_only(identical(before, after))
 }

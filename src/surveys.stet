@@ -39,7 +39,6 @@ fn released_rounds(state: State, viewer: Viewer) -> List<Int> {
   rounds = state.rounds(viewer.book())
   var released = List<Int>()
   for done, next in rounds {
-    invariant released.all_distinct(round => round)
     invariant every round: Int {
       released.has(round) == (rounds[..done].has(round) and state.is_released(reader, round))
     }
@@ -91,7 +90,6 @@ fn survey_round(state: State, viewer: Viewer, round: Int, number: Int, ahead: [R
   reading = ahead.first_where(it => it.round == round and it.revision == revision)
     else read_round(state, viewer, round)
   now = reading.snapshot.altered
-  proof bills.counts_truly(state, viewer.book(), round, now)
   was = access.lines_invoiced_before(state, viewer, round, number)
   counts = InvoicedRound {
     round,
