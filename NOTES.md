@@ -1,7 +1,8 @@
 # Notes
 
 ## Open questions
-None.
+- **What should replacing a proof do to its marks?** The ticket doesn't mention them, and rules 6 and 9 protect the text under them. So the marks stay, and a replacement gets 409 `marked` just if it would change the text under one, or leave one outside the text. Rejected marks count too, and can't be withdrawn, so a wrong proof may still have to be released once it's been ruled on. Should a replacement discard such marks instead?
+- **Should an insertion hold the text around it?** It has no text under it, so today it only needs its place to exist, and may end up between other words.
 
 ## Rules that must always hold
 1. The typesetter never gets two corrections that overlap, nor any mark before an editor has released its proof.
@@ -18,12 +19,16 @@ None.
 12. Whenever an invoice is issued, the book's invoices add up to exactly what its released rounds then cost, so no line is paid for twice and the allowance is given once.
 13. An issued invoice and its lines never change or disappear, and a closed book's bill never changes.
 14. Proofreaders and typesetters learn nothing of estimates or invoices, except that a book is closed.
+15. Only a book's editor replaces a proof's text, and never once it's released.
+16. A replacement happens whole or not at all, and a proof's `line_count` is always the number of its lines.
+17. A replacement uses up no round, and changes no other round.
 
 ## Other rules
 - A mark that overlaps nothing needs no ruling. A release approves it even if it was made after the editor last looked, and a rewrite that its author called a fix is free until it's reclassified.
 - A line that's altered in two rounds counts as two.
 - Only the lines of the proof that a mark touches are counted, so a paragraph that's inserted in one line counts as one line.
-- A wrong proof can't be discarded. The editor rejects its marks and releases it.
+- Marks don't move when a proof's text is replaced, so adding a missing page above one usually changes the text under it. Its maker withdraws it first. If they can't, the editor rejects the proof's marks and releases it.
+- A mark is made on the text that the proof has when the mark arrives, even if its maker read the text before it was replaced.
 - An author who's made the book's editor may rule on and reclassify their own marks.
 - An invoice is issued if any line is added or removed, even if its amount is zero. A change to which marks touch a line isn't enough.
 - A book with no proofs can be closed.
@@ -37,6 +42,6 @@ None.
 - A person who loses their seat, or changes role, leaves their marks as they were. Without a seat, they can't withdraw them.
 - Books, proofs and people are never deleted, and a release can't be undone. A closed book stays in memory too, and once that's three quarters full, no book takes new marks until the server is given more.
 - A price has at most two decimal places, is at most 1,000,000, and is in the publisher's one currency.
-- A book has at most 50 rounds. A proof has at most 100,000 lines of 1,000 characters, and its upload at most 16 MiB of JSON.
+- A book has at most 50 rounds. A proof has at most 100,000 lines of 1,000 characters, and its upload or replacement at most 16 MiB of JSON.
 - Each person may have 20,000 marks on a proof, with 16 MiB of replacements and notes in all. Their rejected marks count, and their withdrawn ones don't.
-- A replacement has at most 5,000 characters, a note 1,000, and a name or a title 300.
+- A mark's replacement has at most 5,000 characters, a note 1,000, and a name or a title 300.
