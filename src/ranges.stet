@@ -113,3 +113,36 @@ pub fn Range.excerpt(self, lines: [Text], limit: Size) -> Text {
 
   excerpt
 }
+
+// One of the ranges that wouldn't fit, or would have other text in it, if `now` replaced `was`.
+//
+// Thousands of ranges may each cover all of the proof, so this goes through the text just once.
+pub fn find_disturbed(ranges: [Range], was: [Text], now: [Text]) -> Range? {
+  var change = next_change(was, now, Position { line: 1, offset: 0 })
+  for range in ranges.sorted_by(it => (it.from.line, it.from.offset)) {
+    if change?.is_before(range.from) == true { change = next_change(was, now, range.from) }
+    if change?.is_before(range.to) == true or not range.fits(now) { return range }
+  }
+
+  none
+}
+
+// The first position, at `start` or after it, where the two texts don't have the same character.
+fn next_change(was: [Text], now: [Text], start: Position) -> Position? {
+  for line in start.line..max(was.size, now.size) + 1 {
+    if was.get(line - 1) == now.get(line - 1) { continue }
+    (old_chars, new_chars) = (characters(was, line), characters(now, line))
+    first = if line == start.line { start.offset } else { 0 }
+    for offset in first..max(old_chars.size, new_chars.size) {
+      if old_chars.get(offset) != new_chars.get(offset) { return Position { line, offset } }
+    }
+  }
+
+  none
+}
+
+// A line's characters and its break. A line beyond the last has none.
+fn characters(lines: [Text], line: LineNumber) -> List<Char> {
+  text = lines.get(line - 1) else return []
+  text.char_list() + ['\n']
+}

@@ -43,3 +43,55 @@ test "an excerpt is the start of the marked text" {
   expect range(1, 0, 4, 0).excerpt(lines, 4) == "café"
   expect range(2, 0, 2, 0).excerpt(lines, 4) == ""
 }
+
+fn disturbs(now: List<Text>, marked: Range) -> Bool {
+  find_disturbed([marked], lines, now) is not none
+}
+
+test "a new text disturbs a range only by changing its characters, or leaving it outside" {
+  expect disturbs(["cafe", "", "au lait"], range(1, 3, 1, 4))
+  expect not disturbs(["çafés"], range(1, 1, 1, 4))
+
+  // A line's break is one of its characters.
+  expect disturbs(["cafés", "", "au lait"], range(1, 0, 2, 0))
+  expect disturbs(["café", "noir", "au lait"], range(1, 3, 3, 2))
+  expect not disturbs(["café"], range(1, 0, 2, 0))
+  expect not disturbs(["café", "", "au lait", "chaud"], range(1, 0, 4, 0))
+
+  // An insertion only needs its place.
+  expect not disturbs(["thés"], range(1, 4, 1, 4))
+  expect disturbs(["thé"], range(1, 4, 1, 4))
+  expect disturbs(["café"], range(2, 0, 2, 0))
+}
+
+// Each range that fits the text.
+fn ranges_in(text: [Text]) -> List<Range> {
+  var places = List<Position>(), found = List<Range>()
+  for line in 1..=text.size + 1 {
+    for offset in 0..=2 { places.push(Position { line, offset }) }
+  }
+
+  for i, from in places {
+    for to in places[i..] { found.push(Range { from, to }) }
+  }
+
+  found.filter(it => it.fits(text))
+}
+
+const short_lines: List<Text> = ["", "a", "é", "aa", "aé", "éa"]
+
+type ShortLine = Int where 0 <= it < 6
+type ShortText = List<ShortLine> where 1 <= it.size <= 3
+
+test "finding a disturbed range agrees with comparing excerpts" (
+  old_lines: ShortText,
+  new_lines: ShortText,
+) {
+  (was, now) = (old_lines.map(i => short_lines[i]), new_lines.map(i => short_lines[i]))
+  fitting = ranges_in(was)
+  kept = fitting.filter(it => it.fits(now) and it.excerpt(now, 99) == it.excerpt(was, 99))
+  expect find_disturbed(kept.reversed(), was, now) is none
+  for other in fitting.filter(it => not kept.has(it)) {
+    expect find_disturbed(kept + [other], was, now) == other
+  }
+}
