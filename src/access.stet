@@ -9,14 +9,16 @@ import ./billing { Contract, Money }
 import ./ledger { Invoice, Snapshot }
 import ./line_sets { LineSet }
 import ./markup { Mark, Markup }
+import ./ranges { Range }
 import ./state { Book, Line, Proof, publisher_rank, Role, State }
 
-pub type Action = see_money | see_marks | upload | mark | alter | rule | invoice
+pub type Action = see_money | see_marks | upload | replace | mark | alter | rule | invoice
 
 table may(action: Action, role: Role) -> Bool {
   :see_money | :publisher or :author or :editor => true
   :see_marks | :publisher or :author or :proofreader or :editor => true
   :upload    | :editor or :typesetter           => true
+  :replace   | :editor                          => true
   :mark      | :author or :proofreader          => true
   :alter     | :author                          => true
   :rule      | :editor                          => true
@@ -122,6 +124,11 @@ pub fn markup(state: State, viewer: Viewer, round: Int) -> Markup {
 pub fn has_approved_rival(state: State, viewer: Viewer, round: Int, marked: Mark) -> Bool {
   viewer.permit(:see_marks)
   error.found(state.has_approved_rival(viewer.reader, round, marked))
+}
+
+pub fn disturbed_range(state: State, viewer: Viewer, round: Int, lines: [Line]) -> Range? {
+  viewer.permit(:see_marks)
+  state.disturbed_range(viewer.reader, round, lines)
 }
 
 // A proof that's still taking marks and rulings.

@@ -3,7 +3,8 @@ import server/access_test { Customer }
 import server/request_search
 import server/scenarios { checkpoint, served_routes }
 import ./scenes {
-  add_mark, hire, mark_body, open_book, publisher, reclassify, release, span, TestBook, with_server,
+  add_mark, hire, mark_body, open_book, publisher, put_lines, reclassify, release, span, TestBook,
+  with_server,
 }
 
 const round_routes = "/books/:book/proofs/:round"
@@ -25,7 +26,8 @@ fn busy_book(name: Str) -> TestBook {
   _ = release(book.editor, first)
   _ = book.invoice()
 
-  proof = book.upload(["{name} line one", "{name} line two"])
+  proof = book.upload(["{name} wrong file"])
+  _ = put_lines(book.editor, proof, ["{name} line one", "{name} line two"])
   _ = add_mark(book.author, proof, :alteration, span(1, 0, 1, 4), "{name} altered")
   _ = add_mark(book.proofreader, proof, :fix, span(1, 2, 2, 0), "{name} fixed")
   _ = book.editor.get("{proof}/overlaps")  // Or the access test would only try the first proof's.
@@ -45,6 +47,7 @@ fn set_up_book(name: Str) -> Customer {
       (book.proofreader, "/books/:book/bill"),
       (book.typesetter, "/books/:book/invoices/*"),
       (book.proofreader, "/books/:book/invoices/*"),
+      (book.typesetter, "PUT {round_routes}/lines"),
       (book.proofreader, editors_routes),
       (book.author, editors_routes),
     ],

@@ -1,8 +1,8 @@
 // Most of these follow one book, which has 2 free lines and charges 2.50 for each of the rest.
 import server/scenarios { kill, start }
 import ./scenes {
-  add_mark, approve, hire, open_book, publisher, reclassify, reject, release, span, TestBook,
-  with_server,
+  add_mark, approve, hire, open_book, publisher, reclassify, refusal, reject, release, span,
+  TestBook, with_server,
 }
 
 with scenarios
@@ -56,8 +56,6 @@ fn Account.lines(self, number: Int, query: Str = "") -> Text {
   next = page.json_at("next")
   lines.join(" ") + if next == "null" { "" } else { " next {next}" }
 }
-
-fn refusal(reply: scenarios.Reply) -> Text { "{reply.status()} {reply.text_at("error")}" }
 
 test "an open proof's alterations are estimated, and aren't invoiced even if approved" {
   with_server(() => {

@@ -4,13 +4,14 @@ import json { Json }
 import server/http { Created, Reply, Request, Response, SignedIn }
 import server/private_rows { Private }
 import server/verbs { Verbs }
-import ./access
+import ./access { Viewer }
 import ./paging { NumberedPage, WantedByNumber }
 import ./state { database, Lines, Proof, ProofText, Release, State }
 
 pub fn add_routes(edit router: http.Router<Text>) {
   router.with(http.Options { max_body: 16 << 20, cpu: 5s }, group => {
     group.write("POST /books/:book/proofs", upload)
+    group.write("PUT /books/:book/proofs/:round/lines", replace_lines)
   })
 
   router.read("GET /books/:book/proofs", list)
@@ -60,6 +61,40 @@ fn upload(
     state.texts.insert((book, round), Private(book, ProofText { lines: new.lines }))
     Created(view(round, proof)).respond()
   })
+}
+
+fn replace_lines(
+  caller: SignedIn<Text>,
+  request: Request,
+  book: Str,
+  round: Int,
+  body: http.Later<NewProof>,
+) -> Response {
+  // As in `upload`, the body is parsed only for someone who may send it.
+  access.viewer_for(database.state(), caller, book).permit(:replace)
+  new = request.compute(() => body.read())
+
+  database.write(request, caller, (state, tx) => {
+    viewer = access.writer_for(state, tx, book)
+    http.json_of(200, view(round, replace_text(edit state, viewer, round, new.lines, tx.now)))
+  })
+}
+
+fn replace_text(edit state: State, viewer: Viewer, round: Int, lines: Lines, now: Moment) -> Proof {
+  viewer.permit(:replace)
+  _ = access.open_proof(state, viewer, round)
+  if access.disturbed_range(state, viewer, round, lines) is some(range) {
+    fail error.conflict(
+      "the mark at {range.from.line}:{range.from.offset} would lose its text or its place",
+      code: "marked",
+    )
+  }
+
+  book = viewer.book()
+  proof = Proof { line_count: lines.size, uploaded_at: now }
+  state.proofs.put((book, round), Private(book, proof))
+  state.texts.put((book, round), Private(book, ProofText { lines }))
+  proof
 }
 
 pub data ProofsView is Json { items: List<ProofView> }

@@ -1,6 +1,10 @@
+import json
 import tasks
-import server/scenarios { set_disk_fault, wait }
-import ./scenes { hire, open_book, publisher, release, with_server }
+import server/scenarios { kill, set_disk_fault, start, wait }
+import ./scenes {
+  add_mark, approve, hire, lines_of, open_book, publisher, put_lines, refusal, reject, release,
+  span, with_server,
+}
 
 with scenarios
 
@@ -84,5 +88,141 @@ test "a book has at most 50 rounds" {
 
     expect book.typesetter.post("{book.path}/proofs", `{"lines":["a"]}`).text_at("error")
       == "too_many"
+  })
+}
+
+const opening: List<Text> = ["Call me Ishmael. Some", "years ago, never mind", "how long precisely"]
+
+test "an editor replaces an open proof's text, as often as they like" {
+  with_server(() => {
+    book = open_book("moby")
+    proof = book.upload(["Wrong", "file"])
+    first = put_lines(book.editor, proof, ["Still wrong"])
+    expect first.status() == 200 and first.int_at("round") == 1 and first.int_at("line_count") == 1
+    expect lines_of(book.editor, proof) == ["Still wrong"]
+
+    for hour in [10, 11] {
+      wait(1h)
+      reply = put_lines(book.editor, proof, opening)
+      expect reply.status() == 200
+      expect reply.int_at("round") == 1 and reply.int_at("line_count") == 3
+      expect reply.text_at("uploaded_at").starts_with("2027-03-01T{hour}:")
+      expect book.author.get("{book.path}/proofs").json_at("items") == "[{reply.body}]"
+    }
+
+    for reader in [book.author, book.typesetter] { expect lines_of(reader, proof) == opening }
+    kill()
+    start([])
+    for reader in [book.author, book.typesetter] { expect lines_of(reader, proof) == opening }
+  })
+}
+
+test "only the book's editor replaces a proof, within an upload's limits" {
+  with_server(() => {
+    book = open_book("moby")
+    proof = book.upload(opening)
+    listed = book.author.get("{book.path}/proofs").body
+    for client in [publisher(), book.author, book.proofreader, book.typesetter] {
+      expect put_lines(client, proof, ["No"]).status() == 403
+      expect put_lines(client, proof, []).status() == 403  // So the body wasn't parsed.
+    }
+
+    expect put_lines(open_book("emma").editor, proof, ["No"]).status() == 404
+    for round in [0, 2] {
+      expect put_lines(book.editor, "{book.path}/proofs/{round}", ["No"]).status() == 404
+    }
+
+    for lines in [List<Text>(), ["a".repeat(1_001)], ["a\nb"], List.filled(100_001, opening[0])] {
+      body = json.object().put("lines", lines).finish()
+      reply = book.editor.put("{proof}/lines", body)
+      expect reply.status() == 400
+      expect reply.body == book.editor.post("{book.path}/proofs", body).body
+    }
+
+    expect book.author.get("{book.path}/proofs").body == listed
+    expect lines_of(book.author, proof) == opening
+  })
+}
+
+test "a replaced proof's round goes on as usual, and no other round changes" {
+  set_time_limit(120s)
+  with_server(() => {
+    book = open_book("moby", price: "2.50", free_lines: 1)
+    first = book.upload(["Wrong", "file"])
+    _ = put_lines(book.editor, first, opening)
+    mark = add_mark(book.author, first, :alteration, span(2, 17, 3, 3))
+    expect book.author.get(mark).text_at("excerpt") == "mind\nhow"
+    expect release(book.editor, first).status() == 200
+    expect book.invoice().json_at("amount") == "2.50"
+
+    invoice = "{book.path}/invoices/1"
+    added = book.author.get("{invoice}/lines")
+    expect added.int_at("items.size") == 2
+    for i, line in [2, 3] {
+      expect added.int_at("items.{i}.round") == 1 and added.int_at("items.{i}.line") == line
+      expect added.text_at("items.{i}.text") == opening[line - 1]
+      expect added.text_at("items.{i}.change") == "added"
+    }
+
+    expect refusal(put_lines(book.editor, first, opening)) == "409 released"
+
+    settled = ["{first}/lines", "{first}/corrections", copy invoice, "{invoice}/lines"]
+    before = settled.map(path => book.author.get(path).body)
+    second = book.upload(["Second"])
+    reply = put_lines(book.editor, second, List.filled_by(100_000, i => "Line {i + 1}"))
+    expect reply.status() == 200
+    expect reply.int_at("round") == 2 and reply.int_at("line_count") == 100_000
+    expect book.author.get("{second}/lines?from=100000").text_at("items.0.text") == "Line 100000"
+    expect settled.map(path => book.author.get(path).body) == before
+
+    expect release(book.editor, second).status() == 200 and book.close().status() == 201
+    expect refusal(put_lines(book.editor, second, ["No"])) == "409 released"
+  })
+}
+
+test "a replacement can't change the text under a mark, whatever the ruling on it" {
+  verdict = each("pending", "approved", "rejected")
+  with_server(() => {
+    book = open_book("moby")
+    proof = book.upload(opening)
+    mark = add_mark(book.author, proof, :alteration, span(2, 17, 3, 3))
+    if verdict == "approved" { _ = approve(book.editor, mark) }
+    if verdict == "rejected" { _ = reject(book.editor, mark) }
+
+    shifted = put_lines(book.editor, proof, ["Loomings", opening[0], opening[1], opening[2]])
+    expect refusal(shifted) == "409 marked" and shifted.text_at("message").contains(" 2:17 ")
+    expect refusal(put_lines(book.editor, proof, ["Short"])) == "409 marked"
+    expect lines_of(book.author, proof) == opening
+    expect put_lines(book.editor, proof, opening).status() == 200
+
+    if verdict == "pending" {
+      expect book.author.delete(mark).status() == 204
+      expect put_lines(book.editor, proof, ["Short"]).status() == 200
+    }
+  })
+}
+
+test "a mark holds all of its text, and not just its excerpt" {
+  with_server(() => {
+    book = open_book("moby")
+    proof = book.upload(["a".repeat(300), "whale"])
+    _ = add_mark(book.proofreader, proof, :fix, span(1, 0, 3, 0))
+    expect refusal(put_lines(book.editor, proof, ["a".repeat(300), "whole"])) == "409 marked"
+  })
+}
+
+test "the text around marks can be replaced, even while they overlap" {
+  with_server(() => {
+    book = open_book("moby")
+    proof = book.upload(["Call me Ahab."])
+    _ = approve(book.editor, add_mark(book.author, proof, :alteration, span(1, 0, 1, 4)))
+    _ = add_mark(book.proofreader, proof, :fix, span(1, 2, 1, 8))
+    about_marks = ["{proof}/marks", "{proof}/overlaps", "{book.path}/bill"]
+    before = about_marks.map(path => book.author.get(path).body)
+
+    expect put_lines(book.editor, proof, opening).status() == 200
+    expect lines_of(book.author, proof) == opening
+    expect about_marks.map(path => book.author.get(path).body) == before
+    expect refusal(release(book.editor, proof)) == "409 overlaps"
   })
 }

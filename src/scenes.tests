@@ -45,9 +45,9 @@ fn seat_in(path: Str, name: Str, role: Role) -> Worker {
 
 pub fn TestBook.seat(self, name: Str, role: Role) -> Worker { seat_in(@path, name, role) }
 
-// Its contract allows 2 lines free, and charges the price for each of the rest.
-pub fn open_book(title: Str, price: Str = "1.50") -> TestBook {
-  contract = "\{\"free_lines\":2,\"price_per_line\":{price}}"
+// Its contract allows some lines free, and charges the price for each of the rest.
+pub fn open_book(title: Str, price: Str = "1.50", free_lines: Int = 2) -> TestBook {
+  contract = "\{\"free_lines\":{free_lines},\"price_per_line\":{price}}"
   reply = publisher().post("/books", "\{\"title\":{json.quote(title)},\"contract\":{contract}}")
   path = "/books/{reply.text_at("id")}"
   TestBook {
@@ -64,6 +64,18 @@ pub fn TestBook.upload(self, lines: List<Text>) -> Text {
   reply = @typesetter.post("{@path}/proofs", json.object().put("lines", lines).finish())
   "{@path}/proofs/{reply.int_at("round")}"
 }
+
+pub fn put_lines(editor: TestClient, proof: Str, lines: List<Text>) -> Reply {
+  editor.put("{proof}/lines", json.object().put("lines", lines).finish())
+}
+
+// The first page of the proof's lines.
+pub fn lines_of(reader: TestClient, proof: Str) -> List<Text> {
+  page = reader.get("{proof}/lines")
+  List.filled_by(page.int_at("items.size"), i => page.text_at("items.{i}.text"))
+}
+
+pub fn refusal(reply: Reply) -> Text { "{reply.status()} {reply.text_at("error")}" }
 
 // A range as a client would send it, which needn't be valid.
 pub data Span is json.Json { from: Place, to: Place }

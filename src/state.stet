@@ -56,7 +56,7 @@ pub type Lines = List<Line> where 1 <= it.size <= 100_000, "must have 1 to 100,0
 pub data Release { editor: Text, at: Moment }
 pub Release is Json
 
-// A proof's text is a row of its own, since it's large and is only written once.
+// A proof's text is a row of its own, since it's large and is seldom written.
 pub data Proof { line_count: Size, uploaded_at: Moment, release: Release? = none }
 pub data ProofText { lines: Lines }
 
@@ -152,6 +152,16 @@ pub fn State.has_approved_rival(self, reader: Reader, round: Int, mark: Mark) ->
   @markup(reader, round)?.has_approved_rival(mark)
 }
 
+// The range of one of the proof's marks that wouldn't keep its text if `lines` replaced the
+// proof's. Rejected marks count, since they're still shown with their excerpts.
+pub fn State.disturbed_range(self, reader: Reader, round: Int, lines: [Line]) -> Range? {
+  marked = gather(@marks, reader, round).map(mark => mark.range())
+  try @texts.read((reader.owner, round), row => {
+    text = row.read(reader) else panic("a book owns its proofs")
+    ranges.find_disturbed(marked, text.lines, lines)
+  })
+}
+
 pub spec fn State.is_released(self, reader: Reader, round: Int) -> Bool {
   @proofs.row((reader.owner, round))?.read(reader) is some(proof) and proof.release is not none
 }
@@ -187,14 +197,43 @@ pub State is saved_state.Stored {
     kept_same_contracts = tx.keeps_rule("a contract never changes", same_contracts)
     proved require kept_same_contracts
 
-    same_texts = texts.all_old_rows(before.texts, _ => false)
-    kept_same_texts = tx.keeps_rule("a proof's text never changes", same_texts)
-    proved require kept_same_texts
+    replaced_by_right = texts.all_changes(before.texts, ((book, round), old_row, new_row) => {
+      if old_row is none { return true }
+      proof = opened(before.proofs.get((book, round)), private_rows.read_as(book))
+      new_row is not none
+        and before.role_in(book, tx.user_id, tx.role) == :editor
+        and proof?.is_released() == false
+    })
+
+    kept_replaced_by_right =
+      tx.keeps_rule("only an editor replaces a text, and not once it's released", replaced_by_right)
+    proved require kept_replaced_by_right
+
+    same_marked_text = texts.all_changes(before.texts, ((book, round), old_row, new_row) => {
+      reader = private_rows.read_as(book)
+      text = new_row?.read(reader) else return true
+      old_row is none or before.disturbed_range(reader, round, text.lines) is none
+    })
+
+    kept_same_marked_text = tx.keeps_rule("the text under a mark never changes", same_marked_text)
+    proved require kept_same_marked_text
+
+    counted = texts.all_changes(before.texts, ((book, round), _, _) => {
+      after.has_true_line_count(private_rows.read_as(book), round)
+    })
+      and proofs.all_changes(before.proofs, ((book, round), old_row, new_row) => {
+        reader = private_rows.read_as(book)
+        opened(old_row, reader)?.line_count == opened(new_row, reader)?.line_count
+          or after.has_true_line_count(reader, round)
+      })
+
+    kept_counted = tx.keeps_rule("a proof's line count is the number of its lines", counted)
+    proved require kept_counted
 
     // So only someone who may upload a proof can add a text.
     uploaded_together = texts.all_changes(
       before.texts,
-      (key, _, _) => proofs.has(key) and not before.proofs.has(key),
+      (key, was, _) => was is not none or (proofs.has(key) and not before.proofs.has(key)),
     ) and proofs.all_changes(before.proofs, (key, was, _) => was is not none or texts.has(key))
     kept_uploaded_together =
       tx.keeps_rule("a proof and its text are added together", uploaded_together)
@@ -220,8 +259,10 @@ pub State is saved_state.Stored {
       tx.keeps_rule("a round starts only after the one before it is released", rounds_in_turn)
     proved require kept_rounds_in_turn
 
-    released_when_settled = proofs.all_changes(before.proofs, ((book, round), old_row, _) => {
-      old_row is none or after.markup(private_rows.read_as(book), round)?.is_settled() == true
+    released_when_settled = proofs.all_changes(before.proofs, ((book, round), _, new_row) => {
+      reader = private_rows.read_as(book)
+      opened(new_row, reader)?.is_released() == false
+        or after.markup(reader, round)?.is_settled() == true
     })
 
     kept_released_when_settled =
@@ -248,7 +289,7 @@ pub State is saved_state.Stored {
       tx.keeps_rule("a released proof's corrections never change", marked_while_open)
     proved require kept_marked_while_open
 
-    // A mark's range never changes, and nor does the text, so it's only tested when it's added.
+    // A mark's range never changes, and a new text is tested above, so this tests only new marks.
     marked_in_text = marks.all_changes(before.marks, ((book, round, _), old_row, new_row) => {
       reader = private_rows.read_as(book)
       mark = opened(new_row, reader) else return true
@@ -381,17 +422,26 @@ fn State.has_text_at(self, reader: Reader, round: Int, range: Range) -> Bool {
   ) == true
 }
 
+fn State.has_true_line_count(self, reader: Reader, round: Int) -> Bool {
+  proof = opened(@proofs.get((reader.owner, round)), reader) else return false
+  @texts.read(
+    (reader.owner, round),
+    row => row.read(reader) is some(text) and text.lines.size == proof.line_count,
+  ) == true
+}
+
 fn opened<T: Copy + Owned>(row: Private<T>?, reader: Reader) -> T? {
   stored = try row
   stored.read(reader) else panic("a book owns the rows under its id")
 }
 
-// A proof is uploaded, and is then edited just once, to release it.
+// A proof is uploaded, and then an editor may replace its text until they release it.
 fn may_change_proof(person: Str, role: Role?, before: Proof?, after: Proof?) -> Bool {
   match (before, after) {
     (none, some(proof)) => role is some(:typesetter | :editor) and not proof.is_released()
-    (some(was), some(now)) =>
-      role == :editor and not was.is_released() and now.release?.editor == person
+    (some(was), some(now)) => role == :editor
+      and not was.is_released()
+      and (now.release is none or now.release?.editor == person)
     (_, none) => false
   }
 }

@@ -79,8 +79,32 @@ test "a proof and its text are added together" {
   expect not allows(without_text, user, state => put_text(edit state, "Call me Ahab."))
 }
 
-test "a proof's text never changes" {
-  expect not allows(in_proof(), each(Role.all).name, state => put_text(edit state, "Call me Ahab."))
+test "only an editor replaces a text, and not once it's released" {
+  role = each(Role.all)
+  expect allows(in_proof(), role.name, state => put_text(edit state, "Call me Ahab."))
+    == (role is :editor)
+  expect not allows(released(), role.name, state => put_text(edit state, "Call me Ahab."))
+  expect not allows(in_proof(), role.name, state => state.texts.remove(("moby", 1)))
+}
+
+test "the text under a mark never changes" {
+  var before = in_proof()
+  put_mark(edit before, each(new_mark(:author), ruled(:approved), ruled(:rejected)))
+  expect allows(before, "editor", state => put_text(edit state, "Call"))
+  expect not allows(before, "editor", state => put_text(edit state, "Cal"))
+  expect not allows(before, "editor", state => put_text(edit state, "Tell me Ishmael."))
+}
+
+test "a proof's line count is the number of its lines" {
+  (line_count, size) = (each(1, 2), each(1, 2))
+  is_allowed = allows(each(staffed(), in_proof()), "editor", state => {
+    proof = Proof { line_count, uploaded_at: Moment.epoch() }
+    state.proofs.put(("moby", 1), Private("moby", proof))
+    lines = List.filled(size, Line("Call me Ishmael."))
+    state.texts.put(("moby", 1), Private("moby", ProofText { lines }))
+  })
+
+  expect is_allowed == (line_count == size)
 }
 
 fn new_mark(maker: Role, id: Str = "m1") -> Mark {
