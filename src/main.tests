@@ -4,8 +4,8 @@ import tasks
 import server/scenarios { Reply, TestClient, kill, start }
 import ./markup { Kind }
 import ./scenes {
-  add_mark, approve, mark_body, open_book, reclassify, reject, release, Span, span, TestBook,
-  with_server,
+  add_mark, approve, lines_of, mark_body, open_book, put_lines, reclassify, reject, release, Span,
+  span, TestBook, with_server,
 }
 
 with scenarios
@@ -17,6 +17,7 @@ const width = 3
 type Place = Int where 0 <= it < 12
 type Length = Int where 0 <= it <= 7
 type Pick = Int where 0 <= it < 4
+type LineCount = Int where 1 <= it <= 5
 
 type Action =
   | alter(Place, Length)
@@ -26,6 +27,7 @@ type Action =
   | reject(Pick)
   | reclassify(Pick, Kind)
   | withdraw(Pick)
+  | replace(LineCount, misprint: Place?)
   | next_round
   | invoice
   | crash
@@ -68,6 +70,7 @@ data ModelInvoice { altered: Set<(Int, Int)>, cents: Int, lines: List<ModelLine>
 data Twins {
   book: TestBook,
   round: Int = 1,
+  texts: List<List<Text>> = [page],
   marks: List<ModelMark> = [],
   invoices: List<ModelInvoice> = [],
 }
@@ -87,7 +90,13 @@ fn Twins.picked(self, pick: Pick) -> Int? {
 fn Twins.mark(edit self, is_authors: Bool, kind: Kind, first: Place, length: Length) {
   end = min(first + length, page.size * width)
   range = span(first / width + 1, first % width, end / width + 1, end % width)
-  id = @maker(is_authors).post("{@proof(@round)}/marks", mark_body(kind, range)).text_at("id")
+  reply = @maker(is_authors).post("{@proof(@round)}/marks", mark_body(kind, range))
+  size = @texts[@round - 1].size * width
+  fits = first < size and end <= size
+  expect reply.status() == if fits { 201 } else { 400 }
+  if not fits { return }
+
+  id = reply.text_at("id")
   @marks.push(ModelMark { id, round: @round, start: first, end, is_authors, kind })
 }
 
@@ -114,6 +123,24 @@ fn Twins.withdraw(edit self, at: Int) {
   if is_allowed { _ = @marks.remove(at) }
 }
 
+// The new text is the page, cut short or carried on, and may have one letter misprinted.
+fn Twins.replace(edit self, line_count: LineCount, misprint: Place?) {
+  lines = List.filled_by(line_count, i => {
+    line = page[i % page.size]
+    if misprint == i * width { return "x{line[1..]}" }
+    if misprint == i * width + 1 { "{line[..1]}x" } else { copy line }
+  })
+
+  (was, now) = (@texts[@round - 1].join("\n") + "\n", lines.join("\n") + "\n")
+  is_allowed = @marks.filter(mark => mark.round == @round).all(mark => {
+    mark.start < now.size and now.slice(mark.start, mark.end) == was.slice(mark.start, mark.end)
+  })
+
+  expect put_lines(@book.editor, @proof(@round), lines).status()
+    == if is_allowed { 200 } else { 409 }
+  if is_allowed { @texts[@round - 1] = lines }
+}
+
 fn Twins.next_round(edit self) {
   live = @marks.filter(mark => mark.round == @round and mark.status != "rejected")
   has_clash = live.any(mark => live.any(other => mark.clashes_with(other)))
@@ -131,6 +158,7 @@ fn Twins.next_round(edit self) {
   }
 
   _ = @book.upload(page)
+  @texts.push(page)
   @round += 1
 }
 
@@ -152,7 +180,7 @@ fn Twins.invoice(edit self) {
   lines = added.union(removed).keys().sorted().map(((round, line)) => ModelLine {
     round,
     line: line + 1,
-    text: page[line],
+    text: @texts[round - 1][line],
     change: if added.has((round, line)) { "added" } else { "removed" },
     marks: billed.filter(mark => lines_altered_by([mark]).has((round, line))).map(mark => mark.id),
   })
@@ -169,6 +197,7 @@ fn Twins.take_step(edit self, action: Action) {
     :reject(pick) => @rule(@picked(pick) else return, "rejected")
     :reclassify(pick, kind) => @reclassify(@picked(pick) else return, kind)
     :withdraw(pick) => @withdraw(@picked(pick) else return)
+    :replace(line_count, misprint) => @replace(line_count, misprint)
     :next_round => @next_round()
     :invoice => @invoice()
     :crash => {
@@ -221,6 +250,15 @@ fn Twins.compare_invoice_lines(self) {
   }
 }
 
+fn Twins.compare_texts(self) {
+  listed = @book.author.get("{@book.path}/proofs")
+  expect listed.int_at("items.size") == @round
+  for i, lines in @texts {
+    expect listed.int_at("items.{i}.line_count") == lines.size
+    expect lines_of(@book.author, @proof(i + 1)) == lines
+  }
+}
+
 fn Twins.compare_corrections(self) {
   expect @book.typesetter.get("{@proof(@round)}/corrections").status() == 409
   for round in 1..@round {
@@ -243,6 +281,7 @@ test "the desk agrees with a plain model" (actions: Actions) {
       twins.compare_bills()
     }
 
+    twins.compare_texts()
     twins.compare_corrections()
     twins.compare_invoice_lines()
   })
@@ -304,6 +343,37 @@ test "whatever fails, a release reaches both the typesetter and the bill, or nei
     is_collected = book.typesetter.get("{proof}/corrections").status() == 200
     if reply.end is :status(200) { expect is_collected }
     expect book.bill().json_at("amount") == if is_collected { "1.50" } else { "0.00" }
+  })
+}
+
+test "whatever fails, a replacement happens whole or not at all" {
+  set_time_limit(5m)
+  with_server(() => {
+    book = open_book("moby")
+    proof = book.upload(["Wrong"])
+    reply = simulate(() => put_lines(book.editor, proof, page))
+
+    lines = lines_of(book.author, proof)
+    expect lines == page or (lines == ["Wrong"] and reply.end is not :status(200))
+    expect book.author.get("{book.path}/proofs").int_at("items.0.line_count") == lines.size
+  })
+}
+
+test "a replacement that races a mark or a release doesn't change the text that it was made on" {
+  set_time_limit(5m)
+  is_release = each(false, true)
+  with_server(() => {
+    book = open_book("moby")
+    proof = book.upload(["Wrong"])
+    replies = simulate(() => tasks.map_index(2, i => {
+      if i == 0 { return put_lines(book.editor, proof, page) }
+      if is_release { release(book.editor, proof) } else { alter_line(book, proof, 1) }
+    }))
+
+    lines = lines_of(book.author, proof)
+    if replies[0].end is :status(200) { expect lines == page }
+    if replies[1].end is :status(200) { expect replies[1].int_at("line_count") == lines.size }
+    if replies[1].end is :status(201) { expect replies[1].text_at("excerpt") == lines[0][..2] }
   })
 }
 
