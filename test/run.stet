@@ -1,5 +1,5 @@
 // Takes the built server through its largest proof, with the most marks that a person may make,
-// and then invoices a book with the most lines.
+// replaces its text, and then invoices a book with the most lines.
 //
 // It starts in an empty folder, with the program's path in PROGRAM, a free port in PORT, and its
 // address in URL.
@@ -68,6 +68,13 @@ fn short_lines() -> Text {
   json.object().put("lines", List.filled(line_count, "a")).finish()
 }
 
+fn replace_lines(editor: web.Client, book: Str, lines: List<Text>) {
+  body = json.object().put("lines", lines).finish()
+  request = web.Request { method: "PUT", body: :bytes("application/json", body.bytes) }
+  reply = json.parse(editor.request("/books/{book}/proofs/1/lines", request).body)
+  check(reply.at("line_count").int() == lines.size, "the proof has its new lines")
+}
+
 // Each of the author's marks covers all of the proof.
 fn estimate_rivals() {
   book = open_dear_book()
@@ -120,8 +127,10 @@ fn main() {
   lines = List.filled(line_count, "whale ".repeat(27))
   _ = typesetter.post_json<json.Tree>(
     "/books/{book}/proofs",
-    json.object().put("lines", lines).finish(),
+    json.object().put("lines", List.filled(line_count, "wrong ".repeat(27))).finish(),
   )
+
+  replace_lines(editor, book, lines)
 
   // One mark overlaps all the others, which each alter five lines.
   everything = mark("alteration", 1, line_count + 1, "🐋".repeat(5_000))
@@ -133,6 +142,7 @@ fn main() {
     )
   })
 
+  replace_lines(editor, book, lines)  // This time, each mark's text has to be compared.
   overlaps = json.parse(editor.get("/books/{book}/proofs/1/overlaps").body)
   check(overlaps.at("items").item(0).at("marks").items().count() == mark_count, "all overlap")
 
