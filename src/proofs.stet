@@ -81,6 +81,14 @@ fn replace_lines(
 }
 
 fn replace_text(edit state: State, viewer: Viewer, round: Int, lines: Lines, now: Moment) -> Proof {
+  spec key = (viewer.book(), round)
+
+  // It uses up no round, and changes no other round and no mark.
+  claim if succeeds { (old state).proofs.row(key) is not none }
+  claim state.proofs.differs_only_at((old state).proofs, key)
+  claim state.texts.differs_only_at((old state).texts, key)
+  claim identical(state.marks, (old state).marks)
+
   viewer.permit(:replace)
   _ = access.open_proof(state, viewer, round)
   if access.disturbed_range(state, viewer, round, lines) is some(range) {
@@ -91,6 +99,7 @@ fn replace_text(edit state: State, viewer: Viewer, round: Int, lines: Lines, now
   }
 
   book = viewer.book()
+  if not state.texts.has((book, round)) { panic("a proof has a text") }
   proof = Proof { line_count: lines.size, uploaded_at: now }
   state.proofs.put((book, round), Private(book, proof))
   state.texts.put((book, round), Private(book, ProofText { lines }))

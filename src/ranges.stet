@@ -114,12 +114,49 @@ pub fn Range.excerpt(self, lines: [Text], limit: Size) -> Text {
   excerpt
 }
 
+// The character that follows `at`, counting each line's break.
+spec fn character_at(lines: [Text], at: Position) -> Char? {
+  chars = (try lines.get(at.line - 1)).chars.remaining()
+  if at.offset == chars.size { '\n' } else { chars.get(at.offset) }
+}
+
+spec fn differ_at(was: [Text], now: [Text], at: Position) -> Bool {
+  character_at(was, at) != character_at(now, at)
+}
+
+// Whether it fits the new text, and has the same characters there.
+pub spec fn Range.survives(self, was: [Text], now: [Text]) -> Bool {
+  @fits(now) and every at: Position { not (@covers(at) and differ_at(was, now, at)) }
+}
+
+// Whether `change` is the first position, at `start` or after it, where the texts differ.
+spec fn is_next_change(change: Position?, was: [Text], now: [Text], start: Position) -> Bool {
+  misses_none = every at: Position {
+    if not at.is_before(start) and differ_at(was, now, at) {
+      change is some(found) and not at.is_before(found)
+    }
+  }
+
+  first = change else return misses_none
+  misses_none and not first.is_before(start) and differ_at(was, now, first)
+}
+
 // One of the ranges that wouldn't fit, or would have other text in it, if `now` replaced `was`.
 //
 // Thousands of ranges may each cover all of the proof, so this goes through the text just once.
 pub fn find_disturbed(ranges: [Range], was: [Text], now: [Text]) -> Range? {
-  var change = next_change(was, now, Position { line: 1, offset: 0 })
-  for range in ranges.sorted_by(it => (it.from.line, it.from.offset)) {
+  claim if result is some(found) { ranges.has(found) and not found.survives(was, now) }
+  claim if result is none {
+    every range in ranges { range.survives(was, now) }
+  }
+
+  top = Position { line: 1, offset: 0 }
+  ordered = ranges.sorted_by(it => (it.from.line, it.from.offset))
+  var change = next_change(was, now, top)
+  for done, range in ordered {
+    invariant is_next_change(change, was, now, if done == 0 { top } else { ordered[done - 1].from })
+    invariant every i in 0..done { ordered[i].survives(was, now) }
+
     if change?.is_before(range.from) == true { change = next_change(was, now, range.from) }
     if change?.is_before(range.to) == true or not range.fits(now) { return range }
   }
@@ -127,13 +164,20 @@ pub fn find_disturbed(ranges: [Range], was: [Text], now: [Text]) -> Range? {
   none
 }
 
-// The first position, at `start` or after it, where the two texts don't have the same character.
 fn next_change(was: [Text], now: [Text], start: Position) -> Position? {
+  claim is_next_change(result, was, now, start)
+
   for line in start.line..max(was.size, now.size) + 1 {
+    invariant every at: Position {
+      if not at.is_before(start) and at.line < line { not differ_at(was, now, at) }
+    }
+
     if was.get(line - 1) == now.get(line - 1) { continue }
     (old_chars, new_chars) = (characters(was, line), characters(now, line))
     first = if line == start.line { start.offset } else { 0 }
     for offset in first..max(old_chars.size, new_chars.size) {
+      invariant every i in first..offset { old_chars.get(i) == new_chars.get(i) }
+
       if old_chars.get(offset) != new_chars.get(offset) { return Position { line, offset } }
     }
   }
@@ -143,6 +187,10 @@ fn next_change(was: [Text], now: [Text], start: Position) -> Position? {
 
 // A line's characters and its break. A line beyond the last has none.
 fn characters(lines: [Text], line: LineNumber) -> List<Char> {
+  claim every at: Position {
+    if at.line == line { result.get(at.offset) == character_at(lines, at) }
+  }
+
   text = lines.get(line - 1) else return []
   text.char_list() + ['\n']
 }

@@ -155,6 +155,14 @@ pub fn State.has_approved_rival(self, reader: Reader, round: Int, mark: Mark) ->
 // The range of one of the proof's marks that wouldn't keep its text if `lines` replaced the
 // proof's. Rejected marks count, since they're still shown with their excerpts.
 pub fn State.disturbed_range(self, reader: Reader, round: Int, lines: [Line]) -> Range? {
+  claim if @texts.row((reader.owner, round))?.read(reader) is some(was) {
+    (result is none) == every id: Text {
+      if mark_at(@marks, reader, round, id) is some(mark) {
+        mark.range().survives(was.lines, lines)
+      }
+    }
+  }
+
   marked = gather(@marks, reader, round).map(mark => mark.range())
   try @texts.read((reader.owner, round), row => {
     text = row.read(reader) else panic("a book owns its proofs")
