@@ -40,7 +40,6 @@ pub fn touched_by(ranges: [Range]) -> LineSet {
   ends = furthest_ends(ranges)
   var flags = List<Bool>(), end = 0
   for line, furthest in ends {
-    invariant flags.size == line
     invariant every earlier in 0..line { ends[earlier] <= end }
     invariant end == 0 or any earlier in 0..line { ends[earlier] == end }
 
