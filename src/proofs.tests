@@ -226,3 +226,53 @@ test "the text around marks can be replaced, even while they overlap" {
     expect refusal(release(book.editor, proof)) == "409 overlaps"
   })
 }
+
+const heading = "CHAPTER 1. Loomings."
+
+test "a replacement can't move an insertion to other words" {
+  with_server(() => {
+    book = open_book("moby", price: "2.50", free_lines: 0)
+    proof = book.upload([opening[0]])
+    insertion = span(1, 15, 1, 15)
+    _ = approve(book.editor, add_mark(book.author, proof, :alteration, insertion, " Jones"))
+    expect refusal(put_lines(book.editor, proof, [heading, opening[0]])) == "409 marked"
+    expect put_lines(book.editor, proof, [opening[0], opening[1]]).status() == 200
+
+    expect release(book.editor, proof).status() == 200
+    corrections = book.typesetter.get("{proof}/corrections")
+    expect corrections.int_at("items.size") == 1
+    expect corrections.json_at("items.0.range") == json.encode(insertion)
+    expect book.invoice().json_at("amount") == "2.50"
+    billed = book.author.get("{book.path}/invoices/1/lines")
+    expect billed.int_at("items.size") == 1 and billed.int_at("items.0.line") == 1
+    expect billed.text_at("items.0.text") == opening[0]
+  })
+}
+
+test "a short mark holds its line's number and all of its text" {
+  with_server(() => {
+    book = open_book("moby", price: "2.50", free_lines: 0)
+    proof = book.upload([opening[0], opening[2]])
+    _ = add_mark(book.author, proof, :alteration, span(1, 6, 1, 7))
+    _ = add_mark(book.author, proof, :alteration, span(2, 4, 2, 4), "very ")
+    marks = book.author.get("{proof}/marks").body
+    expect refusal(put_lines(book.editor, proof, ["The Deep Sea", opening[2]])) == "409 marked"
+    expect refusal(put_lines(book.editor, proof, opening)) == "409 marked"
+    expect refusal(put_lines(book.editor, proof, [opening[0]])) == "409 marked"
+
+    expect put_lines(book.editor, proof, [opening[0], opening[2], opening[1]]).status() == 200
+    expect book.author.get("{proof}/marks").body == marks
+  })
+}
+
+test "a mark holds the lines that the bill counts, and not the one whose start it ends at" {
+  with_server(() => {
+    book = open_book("moby", price: "2.50", free_lines: 0)
+    proof = book.upload(opening)
+    _ = add_mark(book.author, proof, :alteration, span(1, 17, 3, 0))
+    expect refusal(put_lines(book.editor, proof, ["Call me Ishmael! Some", opening[1], opening[2]]))
+      == "409 marked"
+    expect put_lines(book.editor, proof, [opening[0], opening[1], "Other"]).status() == 200
+    expect put_lines(book.editor, proof, [opening[0], opening[1]]).status() == 200
+  })
+}
