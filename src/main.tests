@@ -2,7 +2,7 @@
 import json
 import tasks
 import server/scenarios { Reply, TestClient, kill, start }
-import ./markup { Kind }
+import ./markup { Kind, Verdict }
 import ./scenes {
   add_mark, approve, lines_of, mark_body, open_book, put_lines, reclassify, reject, release, Span,
   span, TestBook, with_server,
@@ -46,6 +46,13 @@ data ModelMark {
 }
 
 fn ModelMark.has(self, character: Int) -> Bool { @start <= character < @end }
+
+// The lines that it touches, from 0.
+fn ModelMark.lines(self) -> Set<Int> {
+  var lines = Set.of([@start / width])
+  for character in @start..@end { lines.add(character / width) }
+  lines
+}
 
 // Whether it inserts its text in the middle of the other's, or just where the other inserts.
 fn ModelMark.inserts_in(self, other: ModelMark) -> Bool {
@@ -131,10 +138,10 @@ fn Twins.replace(edit self, line_count: LineCount, misprint: Place?) {
     if misprint == i * width + 1 { "{line[..1]}x" } else { copy line }
   })
 
-  (was, now) = (@texts[@round - 1].join("\n") + "\n", lines.join("\n") + "\n")
-  is_allowed = @marks.filter(mark => mark.round == @round).all(mark => {
-    mark.start < now.size and now.slice(mark.start, mark.end) == was.slice(mark.start, mark.end)
-  })
+  was = @texts[@round - 1]
+  is_allowed = @marks
+    .filter(mark => mark.round == @round)
+    .all(mark => { mark.lines().all(line => lines.get(line) == was[line]) })
 
   expect put_lines(@book.editor, @proof(@round), lines).status()
     == if is_allowed { 200 } else { 409 }
@@ -212,8 +219,7 @@ fn lines_altered_by(marks: [ModelMark]) -> Set<(Int, Int)> {
   var lines = Set<(Int, Int)>()
   for mark in marks {
     if mark.kind is :fix { continue }
-    lines.add((mark.round, mark.start / width))
-    for character in mark.start..mark.end { lines.add((mark.round, character / width)) }
+    for line in mark.lines() { lines.add((mark.round, line)) }
   }
 
   lines
@@ -306,6 +312,26 @@ test "invoices agree with the model however their marks are reclassified" (dispu
 
     twins.compare_bills()
     twins.compare_invoice_lines()
+  })
+}
+
+type Draft = List<(Place, Length, Verdict?, LineCount, Place?)> where 1 <= it.size <= 8
+
+// Nor do they often replace a text that has marks on it.
+test "replacements agree with the model whatever marks are on the proof" (draft: Draft) {
+  set_time_limit(5m)
+  with_server(() => {
+    var twins = Twins { book: open_book("moby") }
+    _ = twins.book.upload(page)
+    for (first, length, verdict, line_count, misprint) in draft {
+      twins.take_step(:alter(first, length))
+      if verdict is some(:approved) { twins.take_step(:approve(0)) }
+      if verdict is some(:rejected) { twins.take_step(:reject(0)) }
+      twins.replace(line_count, misprint)
+    }
+
+    twins.compare_texts()
+    twins.compare_bills()
   })
 }
 

@@ -124,9 +124,24 @@ spec fn differ_at(was: [Text], now: [Text], at: Position) -> Bool {
   character_at(was, at) != character_at(now, at)
 }
 
-// Whether it fits the new text, and has the same characters there.
+// Whether each line that it touches keeps its number and its whole text.
 pub spec fn Range.survives(self, was: [Text], now: [Text]) -> Bool {
-  @fits(now) and every at: Position { not (@covers(at) and differ_at(was, now, at)) }
+  every line: Int {
+    if @touches(line) { now.get(line - 1) == was.get(line - 1) }
+  }
+}
+
+// The harm, without the rule: a range that survives still fits, and has the same characters. So do
+// the rest of the lines that it starts and ends in, so it can't be in the middle of other words.
+pub proof fn survivors_stay_in_their_words(range: Range, was: [Text], now: [Text], at: Position) {
+  require range.fits(was), range.survives(was, now)
+
+  claim range.fits(now)
+  claim if range.covers(at) or at.line == range.from.line or at.line == range.last_line() {
+    not differ_at(was, now, at)
+  }
+
+  prove range.touches(range.from.line) and range.touches(range.last_line())
 }
 
 // Whether `change` is the first position, at `start` or after it, where the texts differ.

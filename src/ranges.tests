@@ -83,13 +83,18 @@ const short_lines: List<Text> = ["", "a", "é", "aa", "aé", "éa"]
 type ShortLine = Int where 0 <= it < 6
 type ShortText = List<ShortLine> where 1 <= it.size <= 3
 
-test "finding a disturbed range agrees with comparing excerpts" (
+test "finding a disturbed range agrees with comparing its lines" (
   old_lines: ShortText,
   new_lines: ShortText,
 ) {
   (was, now) = (old_lines.map(i => short_lines[i]), new_lines.map(i => short_lines[i]))
   fitting = ranges_in(was)
-  kept = fitting.filter(it => it.fits(now) and it.excerpt(now, 99) == it.excerpt(was, 99))
+  kept = fitting.filter(it => {
+    (start, end) = (it.from.line - 1, it.last_line())
+    end <= now.size and now[start..end] == was[start..end]
+  })
+
+  expect kept.all(it => it.fits(now) and it.excerpt(now, 99) == it.excerpt(was, 99))
   expect find_disturbed(kept.reversed(), was, now) is none
   for other in fitting.filter(it => not kept.has(it)) {
     expect find_disturbed(kept + [other], was, now) == other
