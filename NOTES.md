@@ -2,7 +2,6 @@
 
 ## Open questions
 - **What should replacing a proof do to its marks?** The ticket doesn't mention them, and rules 6 and 9 protect the text under them. So the marks stay, and a replacement gets 409 `marked` just if it would change the text under one, or leave one outside the text. Rejected marks count too, and can't be withdrawn, so a wrong proof may still have to be released once it's been ruled on. Should a replacement discard such marks instead?
-- **Should an insertion hold the text around it?** It has no text under it, so today it only needs its place to exist, and may end up between other words.
 
 ## Rules that must always hold
 1. The typesetter never gets two corrections that overlap, nor any mark before an editor has released its proof.
@@ -10,7 +9,7 @@
 3. An author pays only for lines that approved alterations touch, beyond the allowance, at the contract's price. Fixes, rejected marks and other people's marks cost them nothing.
 4. A line of a proof counts once, however many alterations touch it.
 5. Only a book's editor rules on a mark, reclassifies it or releases a proof, and only in their own name.
-6. The text under a mark, and the contract behind a bill, never change.
+6. The lines that a mark touches never change while it exists, and the contract behind a bill never changes.
 7. Nobody sees or changes a book that they don't work on, apart from the publisher.
 8. Two marks that overlap are never both approved, and an editor who's refused a release is shown the overlaps.
 9. A mark lies within its proof's text.

@@ -9,7 +9,6 @@ import ./billing { Contract, Money }
 import ./ledger { Invoice, Snapshot }
 import ./line_sets { LineSet }
 import ./markup { Mark, Markup }
-import ./ranges { Range }
 import ./state { Book, Line, Proof, publisher_rank, Role, State }
 
 pub type Action = see_money | see_marks | upload | replace | mark | alter | rule | invoice
@@ -126,9 +125,9 @@ pub fn has_approved_rival(state: State, viewer: Viewer, round: Int, marked: Mark
   error.found(state.has_approved_rival(viewer.reader, round, marked))
 }
 
-pub fn disturbed_range(state: State, viewer: Viewer, round: Int, lines: [Line]) -> Range? {
+pub fn disturbed_marks(state: State, viewer: Viewer, round: Int, lines: [Line]) -> Map<Text, Mark> {
   viewer.permit(:see_marks)
-  state.disturbed_range(viewer.reader, round, lines)
+  state.disturbed_marks(viewer.reader, round, lines)
 }
 
 // A proof that's still taking marks and rulings.

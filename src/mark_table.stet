@@ -75,6 +75,33 @@ fn gather(table: MarkTable, reader: Reader, round: Int) -> List<Mark> {
   marks
 }
 
+// The proof's marks that touch any of these lines, by id.
+fn marks_touching(table: MarkTable, reader: Reader, round: Int, lines: [Int]) -> Map<Text, Mark> {
+  proved require lines.is_sorted()
+
+  claim every id: Text {
+    result.get(id) == touching_at(table, reader, round, id, lines)
+  }
+
+  var found = Map<Text, Mark>()
+  for row in table.all().under((reader.owner, round)) {
+    invariant every id: Text {
+      is_to_come = _rest.rows_left().has((reader.owner, round, id))
+      found.get(id) == if is_to_come { none } else { touching_at(table, reader, round, id, lines) }
+    }
+
+    mark = row.read(stored => copy (stored.read(reader) else panic("a book owns its marks")))
+    if mark.range().touches_any(lines) { found[row.key().2] = mark }
+  }
+
+  found
+}
+
+spec fn touching_at(table: MarkTable, reader: Reader, round: Int, id: Str, lines: [Int]) -> Mark? {
+  mark = try mark_at(table, reader, round, id)
+  if any line in lines { mark.range().touches(line) } { mark } else { none }
+}
+
 // A change to one proof's marks makes no difference to what's gathered from another.
 pub proof fn gathers_only_its_own(a: MarkTable, b: MarkTable, reader: Reader, round: Int) {
   require every id: Text {

@@ -91,15 +91,16 @@ fn replace_text(edit state: State, viewer: Viewer, round: Int, lines: Lines, now
 
   viewer.permit(:replace)
   _ = access.open_proof(state, viewer, round)
-  if access.disturbed_range(state, viewer, round, lines) is some(range) {
+  disturbed = access.disturbed_marks(state, viewer, round, lines)
+  starts = disturbed.map((_, mark) => (mark.range().from.line, mark.range().from.offset))
+  if starts.min() is some((line, offset)) {
     fail error.conflict(
-      "the mark at {range.from.line}:{range.from.offset} would lose its text or its place",
+      "a line that the mark at {line}:{offset} touches would change",
       code: "marked",
     )
   }
 
   book = viewer.book()
-  if not state.texts.has((book, round)) { panic("a proof has a text") }
   proof = Proof { line_count: lines.size, uploaded_at: now }
   state.proofs.put((book, round), Private(book, proof))
   state.texts.put((book, round), Private(book, ProofText { lines }))

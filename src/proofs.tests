@@ -211,10 +211,10 @@ test "a mark holds all of its text, and not just its excerpt" {
   })
 }
 
-test "the text around marks can be replaced, even while they overlap" {
+test "the lines around marks can be replaced, even while they overlap" {
   with_server(() => {
     book = open_book("moby")
-    proof = book.upload(["Call me Ahab."])
+    proof = book.upload([opening[0], "Wrong"])
     _ = approve(book.editor, add_mark(book.author, proof, :alteration, span(1, 0, 1, 4)))
     _ = add_mark(book.proofreader, proof, :fix, span(1, 2, 1, 8))
     about_marks = ["{proof}/marks", "{proof}/overlaps", "{book.path}/bill"]

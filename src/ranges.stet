@@ -144,68 +144,25 @@ pub proof fn survivors_stay_in_their_words(range: Range, was: [Text], now: [Text
   prove range.touches(range.from.line) and range.touches(range.last_line())
 }
 
-// Whether `change` is the first position, at `start` or after it, where the texts differ.
-spec fn is_next_change(change: Position?, was: [Text], now: [Text], start: Position) -> Bool {
-  misses_none = every at: Position {
-    if not at.is_before(start) and differ_at(was, now, at) {
-      change is some(found) and not at.is_before(found)
-    }
+// The numbers of the lines that `now` changes, drops or adds, in order.
+pub fn changed_lines(was: [Text], now: [Text]) -> List<Int> {
+  claim result.is_sorted()
+  claim every line: Int { result.has(line) == (now.get(line - 1) != was.get(line - 1)) }
+
+  var changed = List<Int>()
+  for i in 0..max(was.size, now.size) {
+    if now.get(i) != was.get(i) { changed.push(i + 1) }
   }
 
-  first = change else return misses_none
-  misses_none and not first.is_before(start) and differ_at(was, now, first)
+  changed
 }
 
-// One of the ranges that wouldn't fit, or would have other text in it, if `now` replaced `was`.
-//
-// Thousands of ranges may each cover all of the proof, so this goes through the text just once.
-pub fn find_disturbed(ranges: [Range], was: [Text], now: [Text]) -> Range? {
-  claim if result is some(found) { ranges.has(found) and not found.survives(was, now) }
-  claim if result is none {
-    every range in ranges { range.survives(was, now) }
-  }
+// This doesn't go through the range's lines, since thousands of ranges may each cover the whole
+// proof.
+pub fn Range.touches_any(self, lines: [Int]) -> Bool {
+  proved require lines.is_sorted()
 
-  top = Position { line: 1, offset: 0 }
-  ordered = ranges.sorted_by(it => (it.from.line, it.from.offset))
-  var change = next_change(was, now, top)
-  for done, range in ordered {
-    invariant is_next_change(change, was, now, if done == 0 { top } else { ordered[done - 1].from })
-    invariant every i in 0..done { ordered[i].survives(was, now) }
+  claim result == any line in lines { @touches(line) }
 
-    if change?.is_before(range.from) == true { change = next_change(was, now, range.from) }
-    if change?.is_before(range.to) == true or not range.fits(now) { return range }
-  }
-
-  none
-}
-
-fn next_change(was: [Text], now: [Text], start: Position) -> Position? {
-  claim is_next_change(result, was, now, start)
-
-  for line in start.line..max(was.size, now.size) + 1 {
-    invariant every at: Position {
-      if not at.is_before(start) and at.line < line { not differ_at(was, now, at) }
-    }
-
-    if was.get(line - 1) == now.get(line - 1) { continue }
-    (old_chars, new_chars) = (characters(was, line), characters(now, line))
-    first = if line == start.line { start.offset } else { 0 }
-    for offset in first..max(old_chars.size, new_chars.size) {
-      invariant every i in first..offset { old_chars.get(i) == new_chars.get(i) }
-
-      if old_chars.get(offset) != new_chars.get(offset) { return Position { line, offset } }
-    }
-  }
-
-  none
-}
-
-// A line's characters and its break. A line beyond the last has none.
-fn characters(lines: [Text], line: LineNumber) -> List<Char> {
-  claim every at: Position {
-    if at.line == line { result.get(at.offset) == character_at(lines, at) }
-  }
-
-  text = lines.get(line - 1) else return []
-  text.char_list() + ['\n']
+  lines.get(lines.partition_point(line => line < @from.line)) is some(next) and next <= @last_line()
 }

@@ -45,23 +45,24 @@ test "an excerpt is the start of the marked text" {
 }
 
 fn disturbs(now: List<Text>, marked: Range) -> Bool {
-  find_disturbed([marked], lines, now) is not none
+  marked.touches_any(changed_lines(lines, now))
 }
 
-test "a new text disturbs a range only by changing its characters, or leaving it outside" {
+test "a new text disturbs a range only by changing or dropping a line that it touches" {
   expect disturbs(["cafe", "", "au lait"], range(1, 3, 1, 4))
-  expect not disturbs(["çafés"], range(1, 1, 1, 4))
+  expect disturbs(["çafés"], range(1, 1, 1, 4))
 
-  // A line's break is one of its characters.
+  // A line's break belongs to it, and not to the next.
   expect disturbs(["cafés", "", "au lait"], range(1, 0, 2, 0))
   expect disturbs(["café", "noir", "au lait"], range(1, 3, 3, 2))
   expect not disturbs(["café"], range(1, 0, 2, 0))
   expect not disturbs(["café", "", "au lait", "chaud"], range(1, 0, 4, 0))
 
-  // An insertion only needs its place.
-  expect not disturbs(["thés"], range(1, 4, 1, 4))
+  // An insertion holds the line that it's in, even an empty one.
+  expect disturbs(["thés"], range(1, 4, 1, 4))
   expect disturbs(["thé"], range(1, 4, 1, 4))
   expect disturbs(["café"], range(2, 0, 2, 0))
+  expect not disturbs(["thé", ""], range(2, 0, 2, 0))
 }
 
 // Each range that fits the text.
@@ -95,8 +96,5 @@ test "finding a disturbed range agrees with comparing its lines" (
   })
 
   expect kept.all(it => it.fits(now) and it.excerpt(now, 99) == it.excerpt(was, 99))
-  expect find_disturbed(kept.reversed(), was, now) is none
-  for other in fitting.filter(it => not kept.has(it)) {
-    expect find_disturbed(kept + [other], was, now) == other
-  }
+  expect fitting.filter(it => not it.touches_any(changed_lines(was, now))) == kept
 }

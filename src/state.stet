@@ -152,22 +152,22 @@ pub fn State.has_approved_rival(self, reader: Reader, round: Int, mark: Mark) ->
   @markup(reader, round)?.has_approved_rival(mark)
 }
 
-// The range of one of the proof's marks that wouldn't keep its text if `lines` replaced the
-// proof's. Rejected marks count, since they're still shown with their excerpts.
-pub fn State.disturbed_range(self, reader: Reader, round: Int, lines: [Line]) -> Range? {
+// The marks that touch a line which `lines` would change or drop, if it replaced the proof's text.
+// They're by id.
+pub fn State.disturbed_marks(self, reader: Reader, round: Int, lines: [Line]) -> Map<Text, Mark> {
   claim if @texts.row((reader.owner, round))?.read(reader) is some(was) {
-    (result is none) == every id: Text {
-      if mark_at(@marks, reader, round, id) is some(mark) {
-        mark.range().survives(was.lines, lines)
-      }
+    every id: Text {
+      mark = mark_at(@marks, reader, round, id)
+      result.get(id) == if mark?.range().survives(was.lines, lines) == false { mark } else { none }
     }
   }
 
-  marked = gather(@marks, reader, round).map(mark => mark.range())
-  try @texts.read((reader.owner, round), row => {
+  changed = @texts.read((reader.owner, round), row => {
     text = row.read(reader) else panic("a book owns its proofs")
-    ranges.find_disturbed(marked, text.lines, lines)
+    ranges.changed_lines(text.lines, lines)
   })
+
+  marks_touching(@marks, reader, round, changed else panic("a proof has a text"))
 }
 
 pub spec fn State.is_released(self, reader: Reader, round: Int) -> Bool {
@@ -220,10 +220,11 @@ pub State is saved_state.Stored {
     same_marked_text = texts.all_changes(before.texts, ((book, round), old_row, new_row) => {
       reader = private_rows.read_as(book)
       text = new_row?.read(reader) else return true
-      old_row is none or before.disturbed_range(reader, round, text.lines) is none
+      old_row is none or before.disturbed_marks(reader, round, text.lines).is_empty()
     })
 
-    kept_same_marked_text = tx.keeps_rule("the text under a mark never changes", same_marked_text)
+    kept_same_marked_text =
+      tx.keeps_rule("the lines that a mark touches never change", same_marked_text)
     proved require kept_same_marked_text
 
     counted = texts.all_changes(before.texts, ((book, round), _, _) => {

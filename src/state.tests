@@ -87,10 +87,11 @@ test "only an editor replaces a text, and not once it's released" {
   expect not allows(in_proof(), role.name, state => state.texts.remove(("moby", 1)))
 }
 
-test "the text under a mark never changes" {
+test "the lines that a mark touches never change" {
   var before = in_proof()
   put_mark(edit before, each(new_mark(:author), ruled(:approved), ruled(:rejected)))
-  expect allows(before, "editor", state => put_text(edit state, "Call"))
+  expect allows(before, "editor", state => put_text(edit state, "Call me Ishmael."))
+  expect not allows(before, "editor", state => put_text(edit state, "Call"))
   expect not allows(before, "editor", state => put_text(edit state, "Cal"))
   expect not allows(before, "editor", state => put_text(edit state, "Tell me Ishmael."))
 }
