@@ -151,6 +151,8 @@ pub fn changed_lines(was: [Text], now: [Text]) -> List<Int> {
 
   var changed = List<Int>()
   for i in 0..max(was.size, now.size) {
+    invariant changed.is_sorted() and every line in changed { line <= i }
+
     if now.get(i) != was.get(i) { changed.push(i + 1) }
   }
 
