@@ -2,8 +2,8 @@ import json
 import tasks
 import server/scenarios { kill, set_disk_fault, start, wait }
 import ./scenes {
-  add_mark, approve, hire, lines_of, open_book, publisher, put_lines, refusal, reject, release,
-  span, with_server,
+  add_mark, alter_version, approve, hire, lines_of, mark_body, TestBook, open_book, publisher,
+  put_lines, refusal, reject, release, span, with_server,
 }
 
 with scenarios
@@ -236,7 +236,7 @@ test "a replacement can't move an insertion to other words" {
     insertion = span(1, 15, 1, 15)
     _ = approve(book.editor, add_mark(book.author, proof, :alteration, insertion, " Jones"))
     expect refusal(put_lines(book.editor, proof, [heading, opening[0]])) == "409 marked"
-    expect put_lines(book.editor, proof, [opening[0], opening[1]]).status() == 200
+    expect put_lines(book.editor, proof, [opening[0], opening[1]]).int_at("version") == 2
 
     expect release(book.editor, proof).status() == 200
     corrections = book.typesetter.get("{proof}/corrections")
@@ -259,6 +259,7 @@ test "a short mark holds its line's number and all of its text" {
     expect refusal(put_lines(book.editor, proof, ["The Deep Sea", opening[2]])) == "409 marked"
     expect refusal(put_lines(book.editor, proof, opening)) == "409 marked"
     expect refusal(put_lines(book.editor, proof, [opening[0]])) == "409 marked"
+    expect_version(book, 1)
 
     expect put_lines(book.editor, proof, [opening[0], opening[2], opening[1]]).status() == 200
     expect book.author.get("{proof}/marks").body == marks
@@ -273,6 +274,52 @@ test "a mark holds the lines that the bill counts, and not the one whose start i
     expect refusal(put_lines(book.editor, proof, ["Call me Ishmael! Some", opening[1], opening[2]]))
       == "409 marked"
     expect put_lines(book.editor, proof, [opening[0], opening[1], "Other"]).status() == 200
-    expect put_lines(book.editor, proof, [opening[0], opening[1]]).status() == 200
+    expect put_lines(book.editor, proof, [opening[0], opening[1]]).int_at("version") == 3
+  })
+}
+
+// Wherever the first proof or a page of its lines is shown, even an empty page.
+fn expect_version(book: TestBook, version: Int) {
+  expect book.author.get("{book.path}/proofs").int_at("items.0.version") == version
+  for from in [1, 2, 9] {
+    expect book.author.get("{book.path}/proofs/1/lines?from={from}").int_at("version") == version
+  }
+}
+
+test "a mark is refused unless it names the proof's version" {
+  with_server(() => {
+    book = open_book("moby", price: "2.50", free_lines: 0)
+    proof = "{book.path}/proofs/1"
+    lines: List<Text> = [heading, opening[0], opening[1]]
+    body = json.object().put("lines", [opening[0], opening[1]]).finish()
+    uploaded = book.typesetter.post("{book.path}/proofs", body)
+    (listed, first_page) = (book.author.get("{book.path}/proofs"), book.author.get("{proof}/lines"))
+    replaced = put_lines(book.editor, proof, lines)
+
+    unversioned = mark_body(:alteration, span(2, 0, 2, 5))
+    expect refusal(book.author.post("{proof}/marks", unversioned)) == "409 replaced"
+    for version in [1, 3, 0, -1] {
+      expect refusal(alter_version(book.author, proof, version, span(2, 0, 2, 5))) == "409 replaced"
+    }
+
+    expect book.author.get("{proof}/marks").int_at("items.size") == 0
+    expect uploaded.int_at("version") == 1 and first_page.int_at("version") == 1
+    expect listed.int_at("items.0.version") == 1 and replaced.int_at("version") == 2
+    expect_version(book, 2)
+
+    expect refusal(alter_version(book.author, proof, 1, span(9, 0, 9, 1))) == "409 replaced"
+    expect alter_version(book.author, proof, 2, span(9, 0, 9, 1)).status() == 400
+    marked = alter_version(book.author, proof, 2, span(3, 0, 3, 5))
+    expect marked.status() == 201 and marked.text_at("excerpt") == "years"
+
+    expect put_lines(book.editor, proof, lines).int_at("version") == 3
+    kill()
+    start([])
+    expect_version(book, 3)
+
+    expect release(book.editor, proof).int_at("version") == 3
+    expect refusal(alter_version(book.author, proof, 1, span(2, 0, 2, 5))) == "409 released"
+    expect book.typesetter.post("{book.path}/proofs", body).int_at("version") == 1
+    expect book.author.post("{book.path}/proofs/2/marks", unversioned).status() == 201
   })
 }

@@ -89,7 +89,13 @@ pub fn mark_body(kind: Kind, range: Span, replacement: Str = "new") -> Text {
   json.object().put("kind", kind).put("range", range).put("replacement", replacement).finish()
 }
 
-// Marks the proof, and returns the mark's path.
+// Sends an alteration that names the version which its maker read.
+pub fn alter_version(author: TestClient, proof: Str, version: Int, range: Span) -> Reply {
+  body = json.object().put("kind", Kind.alteration).put("range", range).put("replacement", "new")
+  author.post("{proof}/marks", body.put("version", version).finish())
+}
+
+// Marks the proof's first version, and returns the mark's path.
 pub fn add_mark(
   maker: TestClient,
   proof: Str,
