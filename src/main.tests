@@ -399,7 +399,9 @@ test "a replacement that races a mark or a release doesn't change the text that 
     lines = lines_of(book.author, proof)
     if replies[0].end is :status(200) { expect lines == page }
     if replies[1].end is :status(200) { expect replies[1].int_at("line_count") == lines.size }
-    if replies[1].end is :status(201) { expect replies[1].text_at("excerpt") == lines[0][..2] }
+    if replies[1].end is :status(201) { expect replies[1].text_at("excerpt") == "Wr" }
+    if book.author.get("{proof}/marks").int_at("items.size") > 0 { expect lines == ["Wrong"] }
+    if replies[1].end is :status(201) { expect lines == ["Wrong"] }
   })
 }
 

@@ -19,6 +19,7 @@ pub data Proposal {
   replacement: Replacement,
   note: Note,
   marked_as: Kind,
+  version: Int = 1,  // of the proof, as its maker read it
 }
 
 pub type Verdict = approved | rejected

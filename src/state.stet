@@ -56,8 +56,9 @@ pub type Lines = List<Line> where 1 <= it.size <= 100_000, "must have 1 to 100,0
 pub data Release { editor: Text, at: Moment }
 pub Release is Json
 
-// A proof's text is a row of its own, since it's large and is seldom written.
-pub data Proof { line_count: Size, uploaded_at: Moment, release: Release? = none }
+// A proof's text is a row of its own, since it's large and is seldom written. Each replacement of
+// it raises `version`.
+pub data Proof { line_count: Size, uploaded_at: Moment, release: Release? = none, version: Int = 1 }
 pub data ProofText { lines: Lines }
 
 pub fn Proof.is_released(self) -> Bool { @release is not none }
@@ -226,6 +227,26 @@ pub State is saved_state.Stored {
     kept_same_marked_text =
       tx.keeps_rule("the lines that a mark touches never change", same_marked_text)
     proved require kept_same_marked_text
+
+    // So a version stands for just one text.
+    versioned = texts.all_changes(before.texts, ((book, round), _, _) => {
+      after.version(book, round) == before.version(book, round) + 1
+    })
+      and proofs.all_changes(before.proofs, ((book, round), _, _) => {
+        after.version(book, round) - before.version(book, round) is 0 | 1
+      })
+
+    kept_versioned = tx.keeps_rule("each new text is its proof's next version", versioned)
+    proved require kept_versioned
+
+    marked_on_version = marks.all_changes(before.marks, ((book, round, _), old_row, new_row) => {
+      mark = opened(new_row, private_rows.read_as(book)) else return true
+      old_row is not none or mark.proposal.version == after.version(book, round)
+    })
+
+    kept_marked_on_version =
+      tx.keeps_rule("a mark is made only on the version that it names", marked_on_version)
+    proved require kept_marked_on_version
 
     counted = texts.all_changes(before.texts, ((book, round), _, _) => {
       after.has_true_line_count(private_rows.read_as(book), round)
@@ -417,6 +438,11 @@ pub State is saved_state.Stored {
 }
 
 fn State.admits(self, tx: Tx, book: Str) -> Bool { @role_in(book, tx.user_id, tx.role) is not none }
+
+// It's 0 until the proof is uploaded.
+fn State.version(self, book: Str, round: Int) -> Int {
+  opened(@proofs.get((book, round)), private_rows.read_as(book))?.version else 0
+}
 
 fn State.is_within_quota(self, book: Str, round: Int, maker: Str) -> Bool {
   @marks.count_by(it => it.maker, (book, round, maker)) <= max_marks

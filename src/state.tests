@@ -76,30 +76,65 @@ test "a proof and its text are added together" {
 
   var without_text = staffed()
   put_proof(edit without_text, false)
-  expect not allows(without_text, user, state => put_text(edit state, "Call me Ahab."))
+  expect not allows(without_text, user, state => replace_text(edit state, "Call me Ahab."))
+}
+
+fn put_version(edit state: State, version: Int) {
+  proof = opened(state.proofs.get(("moby", 1)), private_rows.read_as("moby")) else panic("no proof")
+  state.proofs.put(("moby", 1), Private("moby", Proof { ..proof, version }))
+}
+
+fn replace_text(edit state: State, line: Line) {
+  put_version(edit state, state.version("moby", 1) + 1)
+  put_text(edit state, line)
 }
 
 test "only an editor replaces a text, and not once it's released" {
   role = each(Role.all)
-  expect allows(in_proof(), role.name, state => put_text(edit state, "Call me Ahab."))
+  expect allows(in_proof(), role.name, state => replace_text(edit state, "Call me Ahab."))
     == (role is :editor)
-  expect not allows(released(), role.name, state => put_text(edit state, "Call me Ahab."))
+  expect not allows(released(), role.name, state => replace_text(edit state, "Call me Ahab."))
   expect not allows(in_proof(), role.name, state => state.texts.remove(("moby", 1)))
 }
 
 test "the lines that a mark touches never change" {
   var before = in_proof()
   put_mark(edit before, each(new_mark(:author), ruled(:approved), ruled(:rejected)))
-  expect allows(before, "editor", state => put_text(edit state, "Call me Ishmael."))
-  expect not allows(before, "editor", state => put_text(edit state, "Call"))
-  expect not allows(before, "editor", state => put_text(edit state, "Cal"))
-  expect not allows(before, "editor", state => put_text(edit state, "Tell me Ishmael."))
+  expect allows(before, "editor", state => replace_text(edit state, "Call me Ishmael."))
+  expect not allows(before, "editor", state => replace_text(edit state, "Call"))
+  expect not allows(before, "editor", state => replace_text(edit state, "Cal"))
+  expect not allows(before, "editor", state => replace_text(edit state, "Tell me Ishmael."))
+}
+
+test "each new text is its proof's next version" {
+  version = each(0..=3)
+  expect (version == 1) == allows(staffed(), "editor", state => {
+    upload(edit state)
+    put_version(edit state, version)
+  })
+
+  expect (version == 2) == allows(in_proof(), "editor", state => {
+    put_text(edit state, "Call me Ahab.")
+    put_version(edit state, version)
+  })
+
+  // A replacement may send the same text again.
+  expect allows(in_proof(), "editor", state => put_version(edit state, version))
+    == (version is 1 | 2)
+}
+
+test "a mark is made only on the version that it names" {
+  version = each(1..=3)
+  var before = in_proof(), mark = new_mark(:author)
+  replace_text(edit before, "Call me Ahab.")
+  mark.proposal.edit_value(proposal => proposal.version = version)
+  expect allows(before, "author", state => put_mark(edit state, mark)) == (version == 2)
 }
 
 test "a proof's line count is the number of its lines" {
   (line_count, size) = (each(1, 2), each(1, 2))
   is_allowed = allows(each(staffed(), in_proof()), "editor", state => {
-    proof = Proof { line_count, uploaded_at: Moment.epoch() }
+    proof = Proof { line_count, uploaded_at: Moment.epoch(), version: state.version("moby", 1) + 1 }
     state.proofs.put(("moby", 1), Private("moby", proof))
     lines = List.filled(size, Line("Call me Ishmael."))
     state.texts.put(("moby", 1), Private("moby", ProofText { lines }))
