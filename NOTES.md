@@ -21,13 +21,14 @@
 15. Only a book's editor replaces a proof's text, and never once it's released.
 16. A replacement happens whole or not at all, and a proof's `line_count` is always the number of its lines.
 17. A replacement uses up no round, and changes no other round.
+18. A mark is made only on the version that it names, and each replacement makes the next version.
 
 ## Other rules
 - A mark that overlaps nothing needs no ruling. A release approves it even if it was made after the editor last looked, and a rewrite that its author called a fix is free until it's reclassified.
 - A line that's altered in two rounds counts as two.
 - Only the lines of the proof that a mark touches are counted, so a paragraph that's inserted in one line counts as one line.
 - Marks don't move when a proof's text is replaced, so adding a missing page above one usually changes the text under it. Its maker withdraws it first. If they can't, the editor rejects the proof's marks and releases it.
-- A mark is made on the text that the proof has when the mark arrives, even if its maker read the text before it was replaced.
+- A mark gets `replaced` for any other version, even if the lines that it touches are the same in both.
 - An author who's made the book's editor may rule on and reclassify their own marks.
 - An invoice is issued if any line is added or removed, even if its amount is zero. A change to which marks touch a line isn't enough.
 - A book with no proofs can be closed.

@@ -1,4 +1,5 @@
 // The first five tests find every route by themselves, including any that's added later.
+import json
 import server/access_test { Customer }
 import server/request_search
 import server/scenarios { checkpoint, served_routes }
@@ -26,10 +27,16 @@ fn busy_book(name: Str) -> TestBook {
   _ = release(book.editor, first)
   _ = book.invoice()
 
-  proof = book.upload(["{name} wrong file"])
+  // A mark stops working once the text is replaced again. The access test has the typesetter try it
+  // first, but only if they've nothing left to do here.
+  _ = book.editor.post(
+    "{book.path}/proofs",
+    json.object().put("lines", ["{name} wrong file"]).finish(),
+  )
+  proof = "{book.path}/proofs/2"
   _ = put_lines(book.editor, proof, ["{name} line one", "{name} line two"])
-  _ = add_mark(book.author, proof, :alteration, span(1, 0, 1, 4), "{name} altered")
-  _ = add_mark(book.proofreader, proof, :fix, span(1, 2, 2, 0), "{name} fixed")
+  _ = add_mark(book.author, proof, :alteration, span(1, 0, 1, 4), "{name} altered", version: 2)
+  _ = add_mark(book.proofreader, proof, :fix, span(1, 2, 2, 0), "{name} fixed", version: 2)
   _ = book.editor.get("{proof}/overlaps")  // Or the access test would only try the first proof's.
   book
 }
@@ -65,7 +72,14 @@ fn set_up_leavers(name: Str) -> Customer {
   (editor, author) =
     (book.seat("{name}-old-editor", :editor), book.seat("{name}-coauthor", :author))
   revoked = book.seat("{name}-revoked", :editor)
-  _ = add_mark(author.client, "{book.path}/proofs/2", :fix, span(2, 0, 2, 4), "{name} left behind")
+  _ = add_mark(
+    author.client,
+    "{book.path}/proofs/2",
+    :fix,
+    span(2, 0, 2, 4),
+    "{name} left behind",
+    version: 2,
+  )
   Customer {
     people: [book.editor, book.author, book.proofreader, book.typesetter],
     leavers: [

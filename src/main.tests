@@ -4,8 +4,8 @@ import tasks
 import server/scenarios { Reply, TestClient, kill, start }
 import ./markup { Kind, Verdict }
 import ./scenes {
-  add_mark, approve, lines_of, mark_body, open_book, put_lines, reclassify, reject, release, Span,
-  span, TestBook, with_server,
+  add_mark, approve, lines_of, mark_body, open_book, put_lines, reclassify, refusal, reject,
+  release, Span, span, TestBook, with_server,
 }
 
 with scenarios
@@ -21,6 +21,7 @@ type LineCount = Int where 1 <= it <= 5
 
 type Action =
   | alter(Place, Length)
+  | alter_version(Place, Length, version: Pick)
   | author_fixes(Place, Length)
   | proofreader_fixes(Place, Length)
   | approve(Pick)
@@ -77,6 +78,7 @@ data ModelInvoice { altered: Set<(Int, Int)>, cents: Int, lines: List<ModelLine>
 data Twins {
   book: TestBook,
   round: Int = 1,
+  version: Int = 1,
   texts: List<List<Text>> = [page],
   marks: List<ModelMark> = [],
   invoices: List<ModelInvoice> = [],
@@ -94,10 +96,16 @@ fn Twins.picked(self, pick: Pick) -> Int? {
   if @marks.is_empty() { none } else { @marks.size - 1 - pick % @marks.size }
 }
 
-fn Twins.mark(edit self, is_authors: Bool, kind: Kind, first: Place, length: Length) {
+fn Twins.mark(edit self, is_authors: Bool, kind: Kind, first: Place, length: Length, version: Int) {
   end = min(first + length, page.size * width)
   range = span(first / width + 1, first % width, end / width + 1, end % width)
-  reply = @maker(is_authors).post("{@proof(@round)}/marks", mark_body(kind, range))
+  reply =
+    @maker(is_authors).post("{@proof(@round)}/marks", mark_body(kind, range, version: version))
+  if version != @version {
+    expect refusal(reply) == "409 replaced"
+    return
+  }
+
   size = @texts[@round - 1].size * width
   fits = first < size and end <= size
   expect reply.status() == if fits { 201 } else { 400 }
@@ -145,7 +153,10 @@ fn Twins.replace(edit self, line_count: LineCount, misprint: Place?) {
 
   expect put_lines(@book.editor, @proof(@round), lines).status()
     == if is_allowed { 200 } else { 409 }
-  if is_allowed { @texts[@round - 1] = lines }
+  if not is_allowed { return }
+
+  @texts[@round - 1] = lines
+  @version += 1
 }
 
 fn Twins.next_round(edit self) {
@@ -167,6 +178,7 @@ fn Twins.next_round(edit self) {
   _ = @book.upload(page)
   @texts.push(page)
   @round += 1
+  @version = 1
 }
 
 fn Twins.invoice(edit self) {
@@ -197,9 +209,10 @@ fn Twins.invoice(edit self) {
 
 fn Twins.take_step(edit self, action: Action) {
   match action {
-    :alter(first, length) => @mark(true, :alteration, first, length)
-    :author_fixes(first, length) => @mark(true, :fix, first, length)
-    :proofreader_fixes(first, length) => @mark(false, :fix, first, length)
+    :alter(first, length) => @mark(true, :alteration, first, length, @version)
+    :alter_version(first, length, version) => @mark(true, :alteration, first, length, version)
+    :author_fixes(first, length) => @mark(true, :fix, first, length, @version)
+    :proofreader_fixes(first, length) => @mark(false, :fix, first, length, @version)
     :approve(pick) => @rule(@picked(pick) else return, "approved")
     :reject(pick) => @rule(@picked(pick) else return, "rejected")
     :reclassify(pick, kind) => @reclassify(@picked(pick) else return, kind)
@@ -259,6 +272,7 @@ fn Twins.compare_invoice_lines(self) {
 fn Twins.compare_texts(self) {
   listed = @book.author.get("{@book.path}/proofs")
   expect listed.int_at("items.size") == @round
+  expect listed.int_at("items.{@round - 1}.version") == @version
   for i, lines in @texts {
     expect listed.int_at("items.{i}.line_count") == lines.size
     expect lines_of(@book.author, @proof(i + 1)) == lines

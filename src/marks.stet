@@ -55,13 +55,22 @@ pub fn view(state: State, viewer: Viewer, round: Int, mark: Mark) -> MarkView {
   }
 }
 
-data NewMark is Json { range: Range, replacement: Replacement, kind: Kind, note: Note = "" }
+data NewMark is Json {
+  range: Range,
+  replacement: Replacement,
+  kind: Kind,
+  note: Note = "",
+  version: Int = 1,
+}
 
 fn add(caller: SignedIn<Text>, request: Request, book: Str, round: Int, new: NewMark) -> Response {
   database.write(request, caller, (state, tx) => {
     viewer = access.writer_for(state, tx, book)
     viewer.permit(if new.kind is :alteration { :alter } else { :mark })
-    _ = access.open_proof(state, viewer, round)
+    if access.open_proof(state, viewer, round).version != new.version {
+      fail error.conflict("that isn't the proof's version, so read it again", code: "replaced")
+    }
+
     if not access.read_lines(state, viewer, round, lines => new.range.fits(lines)) {
       fail error.bad_request("the range isn't within the proof's text", code: "outside_proof")
     }
@@ -73,6 +82,7 @@ fn add(caller: SignedIn<Text>, request: Request, book: Str, round: Int, new: New
       replacement: new.replacement,
       note: new.note,
       marked_as: new.kind,
+      version: new.version,
     }
 
     mark = Mark { id: tx.new_id(), proposal: Frozen.of(proposal), kind: new.kind }

@@ -5,7 +5,7 @@ import server/http { Created, Reply, Request, Response, SignedIn }
 import server/private_rows { Private }
 import server/verbs { Verbs }
 import ./access { Viewer }
-import ./paging { NumberedPage, WantedByNumber }
+import ./paging { WantedByNumber }
 import ./state { database, Lines, Proof, ProofText, Release, State }
 
 pub fn add_routes(edit router: http.Router<Text>) {
@@ -21,11 +21,19 @@ pub fn add_routes(edit router: http.Router<Text>) {
 const max_rounds = 50
 
 data NewProof is Json { lines: Lines }
-pub data ProofView is Json { round: Int, line_count: Int, uploaded_at: Moment, release: Release? }
+
+pub data ProofView is Json {
+  round: Int,
+  version: Int,
+  line_count: Int,
+  uploaded_at: Moment,
+  release: Release?,
+}
 
 pub fn view(round: Int, proof: Proof) -> ProofView {
   ProofView {
     round,
+    version: proof.version,
     line_count: proof.line_count,
     uploaded_at: proof.uploaded_at,
     release: proof.release,
@@ -90,7 +98,7 @@ fn replace_text(edit state: State, viewer: Viewer, round: Int, lines: Lines, now
   claim identical(state.marks, (old state).marks)
 
   viewer.permit(:replace)
-  _ = access.open_proof(state, viewer, round)
+  was = access.open_proof(state, viewer, round)
   disturbed = access.disturbed_marks(state, viewer, round, lines)
   starts = disturbed.map((_, mark) => (mark.range().from.line, mark.range().from.offset))
   if starts.min() is some((line, offset)) {
@@ -101,7 +109,7 @@ fn replace_text(edit state: State, viewer: Viewer, round: Int, lines: Lines, now
   }
 
   book = viewer.book()
-  proof = Proof { line_count: lines.size, uploaded_at: now }
+  proof = Proof { line_count: lines.size, uploaded_at: now, version: was.version + 1 }
   state.proofs.put((book, round), Private(book, proof))
   state.texts.put((book, round), Private(book, ProofText { lines }))
   proof
@@ -121,6 +129,8 @@ pub fn all_proofs(state: State, caller: SignedIn<Text>, book: Str) -> ProofsView
 }
 
 pub data LineView is Json { line: Int, text: Text }
+pub data LinesView { version: Int, items: List<LineView>, next: Int? }
+pub LinesView is Json { writes_null = true }
 
 fn list_lines(
   caller: SignedIn<Text>,
@@ -128,7 +138,7 @@ fn list_lines(
   book: Str,
   round: Int,
   wanted: WantedByNumber,
-) -> NumberedPage<LineView> {
+) -> LinesView {
   database.read(request, state => page_of_lines(state, caller, book, round, wanted))
 }
 
@@ -138,8 +148,15 @@ pub fn page_of_lines(
   book: Str,
   round: Int,
   wanted: WantedByNumber,
-) -> NumberedPage<LineView> {
-  access.read_lines(state, access.viewer_for(state, caller, book), round, lines => {
+) -> LinesView {
+  viewer = access.viewer_for(state, caller, book)
+  page = access.read_lines(state, viewer, round, lines => {
     paging.by_number(lines.size, wanted, line => LineView { line, text: lines[line - 1] })
   })
+
+  LinesView {
+    version: access.proof(state, viewer, round).version,
+    items: page.items,
+    next: page.next,
+  }
 }

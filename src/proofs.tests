@@ -2,8 +2,8 @@ import json
 import tasks
 import server/scenarios { kill, set_disk_fault, start, wait }
 import ./scenes {
-  add_mark, alter_version, approve, hire, lines_of, mark_body, TestBook, open_book, publisher,
-  put_lines, refusal, reject, release, span, with_server,
+  add_mark, approve, hire, lines_of, mark_body, mark_version, open_book, publisher, put_lines,
+  refusal, reject, release, span, TestBook, with_server,
 }
 
 with scenarios
@@ -17,7 +17,7 @@ test "a proof's lines are numbered from 1, and read a page at a time" {
     first = book.proofreader.get("{proof}/lines?limit=2")
     expect first.json_at("items") == `[{"line":1,"text":"Call me"},{"line":2,"text":""}]`
     last = book.proofreader.get("{proof}/lines?limit=2&from={first.int_at("next")}")
-    expect last.body == `{"items":[{"line":3,"text":"Ishmael."}],"next":null}`
+    expect last.body == `{"version":1,"items":[{"line":3,"text":"Ishmael."}],"next":null}`
     expect book.author.get("{proof}/lines?from={Int.max_value()}").int_at("items.size") == 0
     expect book.author.get("{book.path}/proofs/2/lines").status() == 404
   })
@@ -114,6 +114,7 @@ test "an editor replaces an open proof's text, as often as they like" {
     kill()
     start([])
     for reader in [book.author, book.typesetter] { expect lines_of(reader, proof) == opening }
+    expect mark_version(book.author, proof, 4, span(2, 17, 3, 3)).text_at("excerpt") == "mind\nhow"
   })
 }
 
@@ -150,7 +151,7 @@ test "a replaced proof's round goes on as usual, and no other round changes" {
     book = open_book("moby", price: "2.50", free_lines: 1)
     first = book.upload(["Wrong", "file"])
     _ = put_lines(book.editor, first, opening)
-    mark = add_mark(book.author, first, :alteration, span(2, 17, 3, 3))
+    mark = add_mark(book.author, first, :alteration, span(2, 17, 3, 3), version: 2)
     expect book.author.get(mark).text_at("excerpt") == "mind\nhow"
     expect release(book.editor, first).status() == 200
     expect book.invoice().json_at("amount") == "2.50"
@@ -299,7 +300,7 @@ test "a mark is refused unless it names the proof's version" {
     unversioned = mark_body(:alteration, span(2, 0, 2, 5))
     expect refusal(book.author.post("{proof}/marks", unversioned)) == "409 replaced"
     for version in [1, 3, 0, -1] {
-      expect refusal(alter_version(book.author, proof, version, span(2, 0, 2, 5))) == "409 replaced"
+      expect refusal(mark_version(book.author, proof, version, span(2, 0, 2, 5))) == "409 replaced"
     }
 
     expect book.author.get("{proof}/marks").int_at("items.size") == 0
@@ -307,9 +308,9 @@ test "a mark is refused unless it names the proof's version" {
     expect listed.int_at("items.0.version") == 1 and replaced.int_at("version") == 2
     expect_version(book, 2)
 
-    expect refusal(alter_version(book.author, proof, 1, span(9, 0, 9, 1))) == "409 replaced"
-    expect alter_version(book.author, proof, 2, span(9, 0, 9, 1)).status() == 400
-    marked = alter_version(book.author, proof, 2, span(3, 0, 3, 5))
+    expect refusal(mark_version(book.author, proof, 1, span(9, 0, 9, 1))) == "409 replaced"
+    expect mark_version(book.author, proof, 2, span(9, 0, 9, 1)).status() == 400
+    marked = mark_version(book.author, proof, 2, span(3, 0, 3, 5))
     expect marked.status() == 201 and marked.text_at("excerpt") == "years"
 
     expect put_lines(book.editor, proof, lines).int_at("version") == 3
@@ -318,7 +319,7 @@ test "a mark is refused unless it names the proof's version" {
     expect_version(book, 3)
 
     expect release(book.editor, proof).int_at("version") == 3
-    expect refusal(alter_version(book.author, proof, 1, span(2, 0, 2, 5))) == "409 released"
+    expect refusal(mark_version(book.author, proof, 1, span(2, 0, 2, 5))) == "409 released"
     expect book.typesetter.post("{book.path}/proofs", body).int_at("version") == 1
     expect book.author.post("{book.path}/proofs/2/marks", unversioned).status() == 201
   })

@@ -85,25 +85,27 @@ pub fn span(from_line: Int, from: Int, to_line: Int, to: Int) -> Span {
   Span { from: Place { line: from_line, offset: from }, to: Place { line: to_line, offset: to } }
 }
 
-pub fn mark_body(kind: Kind, range: Span, replacement: Str = "new") -> Text {
-  json.object().put("kind", kind).put("range", range).put("replacement", replacement).finish()
+// `version` is the proof's, as the mark's maker read it. It's left out if it's none.
+pub fn mark_body(kind: Kind, range: Span, replacement: Str = "new", version: Int? = none) -> Text {
+  body = json.object().put("kind", kind).put("range", range).put("replacement", replacement)
+  if version is some(given) { body.put("version", given).finish() } else { body.finish() }
 }
 
-// Sends an alteration that names the version which its maker read.
-pub fn alter_version(author: TestClient, proof: Str, version: Int, range: Span) -> Reply {
-  body = json.object().put("kind", Kind.alteration).put("range", range).put("replacement", "new")
-  author.post("{proof}/marks", body.put("version", version).finish())
-}
-
-// Marks the proof's first version, and returns the mark's path.
+// Marks the proof, and returns the mark's path.
 pub fn add_mark(
   maker: TestClient,
   proof: Str,
   kind: Kind,
   range: Span,
   replacement: Str = "new",
+  version: Int? = none,
 ) -> Text {
-  "{proof}/marks/{maker.post("{proof}/marks", mark_body(kind, range, replacement)).text_at("id")}"
+  reply = maker.post("{proof}/marks", mark_body(kind, range, replacement, version))
+  "{proof}/marks/{reply.text_at("id")}"
+}
+
+pub fn mark_version(author: TestClient, proof: Str, version: Int, range: Span) -> Reply {
+  author.post("{proof}/marks", mark_body(:alteration, range, version: version))
 }
 
 pub fn approve(editor: TestClient, mark: Str) -> Reply {

@@ -47,12 +47,18 @@ fn seat(book: Str, role: Str) -> web.Client {
 }
 
 // A mark on the lines from `first` up to `end`.
-fn mark(kind: Str, first: Int, end: Int, replacement: Str) -> Text {
+fn mark(kind: Str, first: Int, end: Int, replacement: Str, version: Int = 1) -> Text {
   range = json
     .object()
     .object("from", json.object().put("line", first).put("offset", 0))
     .object("to", json.object().put("line", end).put("offset", 0))
-  json.object().object("range", range).put("replacement", replacement).put("kind", kind).finish()
+  json
+    .object()
+    .object("range", range)
+    .put("replacement", replacement)
+    .put("kind", kind)
+    .put("version", version)
+    .finish()
 }
 
 fn check(holds: Bool, what: Str) {
@@ -133,12 +139,12 @@ fn main() {
   replace_lines(editor, book, lines)
 
   // One mark overlaps all the others, which each alter five lines.
-  everything = mark("alteration", 1, line_count + 1, "🐋".repeat(5_000))
+  everything = mark("alteration", 1, line_count + 1, "🐋".repeat(5_000), version: 2)
   rival = author.post_json<Made>("/books/{book}/proofs/1/marks", everything).id
   _ = tasks.map_index(mark_count - 1, 32, i => {
     author.post_json<Made>(
       "/books/{book}/proofs/1/marks",
-      mark("alteration", 5 * i + 1, 5 * i + 6, "fish"),
+      mark("alteration", 5 * i + 1, 5 * i + 6, "fish", version: 2),
     )
   })
 
@@ -154,7 +160,7 @@ fn main() {
   _ = editor.request("/books/{book}/proofs/1/marks/{rival}/ruling", rejection)
 
   // The author has made all the marks that they may, and that doesn't stop anyone else.
-  fix = mark("fix", line_count, line_count + 1, "whale")
+  fix = mark("fix", line_count, line_count + 1, "whale", version: 3)
   _ = seat(book, "proofreader").post_json<Made>("/books/{book}/proofs/1/marks", fix)
   _ = editor.post("/books/{book}/proofs/1/release", :empty)
 
