@@ -1,7 +1,8 @@
 import tasks
-import server/scenarios
+import server/scenarios { set_disk_fault, wait }
 import ./scenes {
-  add_mark, approve, mark_body, open_book, publisher, reject, release, span, with_server,
+  add_mark, approve, give_seat, id_of, mark_body, open_book, publisher, refusal, reject, release,
+  span, with_server,
 }
 
 with scenarios
@@ -77,5 +78,70 @@ test "when a rival mark races a release, only one of them succeeds" {
     }))
 
     expect statuses == [200, 409] or statuses == [409, 201]
+  })
+}
+
+test "a release waits for a ruling on the alteration of an author who has been unseated" {
+  with_server(() => {
+    book = open_book("moby", price: "2.50", free_lines: 0)
+    proof = book.upload(List.filled_by(1_000, i => "Line {i + 1}"))
+    wrong = book.seat("wrong person", :author)
+    deletion = add_mark(wrong.client, proof, :alteration, span(1, 0, 1_001, 0), "")
+    expect publisher().delete("{book.path}/people/{wrong.id}").status() == 204
+
+    refused = release(book.editor, proof)
+    expect refusal(refused) == "409 needs_ruling"
+    expect refused.text_at("message").contains(id_of(deletion))
+    expect refusal(book.typesetter.get("{proof}/corrections")) == "409 still_open"
+    expect book.bill().json_at("estimate.amount") == "2500.00"
+
+    expect reject(book.editor, deletion).status() == 200
+    expect release(book.editor, proof).status() == 200
+    expect book.typesetter.get("{proof}/corrections").int_at("items.size") == 0
+    expect book.bill().json_at("amount") == "0.00"
+  })
+}
+
+test "an author who changes role needs a ruling on their alterations, but not on their fixes" {
+  with_server(() => {
+    book = open_book("moby", price: "2.50", free_lines: 0)
+    proof = book.upload(["Call me Ishmael. Some", "years ago, never mind", "how long precisely"])
+    second = book.seat("second author", :author)
+    altered = add_mark(second.client, proof, :alteration, span(1, 0, 1, 4))
+    _ = add_mark(second.client, proof, :fix, span(2, 0, 2, 5))
+    _ = give_seat(book.path, second, :proofreader)
+    _ = add_mark(book.author, proof, :alteration, span(3, 0, 3, 3))
+
+    refused = release(book.editor, proof)
+    expect refusal(refused) == "409 needs_ruling"
+    expect refused.text_at("message").contains(id_of(altered))
+
+    // A refusal for overlaps comes first.
+    rival = add_mark(book.proofreader, proof, :fix, span(3, 0, 3, 1))
+    expect refusal(release(book.editor, proof)) == "409 overlaps"
+    expect book.proofreader.delete(rival).status() == 204
+
+    expect approve(book.editor, altered).status() == 200
+    expect release(book.editor, proof).status() == 200
+    expect book.typesetter.get("{proof}/corrections").int_at("items.size") == 3
+    expect book.bill().json_at("amount") == "5.00"
+  })
+}
+
+// The removal is still being saved when the release arrives, so only the release's change sees it.
+test "a release is refused if an alteration's maker has just lost their seat" {
+  with_server(() => {
+    book = open_book("moby")
+    proof = book.upload(["Call me"])
+    leaver = book.seat("leaver", :author)
+    _ = add_mark(leaver.client, proof, :alteration, span(1, 0, 1, 4))
+    set_disk_fault(:slow(1s))
+    replies = tasks.map_index(2, i => {
+      if i == 0 { return publisher().delete("{book.path}/people/{leaver.id}") }
+      wait(100ms)
+      release(book.editor, proof)
+    })
+
+    expect replies[0].status() == 204 and refusal(replies[1]) == "409 needs_ruling"
   })
 }

@@ -104,6 +104,8 @@ pub fn add_mark(
   "{proof}/marks/{reply.text_at("id")}"
 }
 
+pub fn id_of(path: Str) -> Str { path.cut_last('/').1 else panic("a path has a slash") }
+
 pub fn mark_version(author: TestClient, proof: Str, version: Int, range: Span) -> Reply {
   author.post("{proof}/marks", mark_body(:alteration, range, version: version))
 }
