@@ -4,9 +4,10 @@ import tasks
 import server/scenarios { Reply, TestClient, kill, start }
 import ./markup { Kind, Verdict }
 import ./scenes {
-  add_mark, approve, lines_of, mark_body, open_book, put_lines, reclassify, refusal, reject,
-  release, Span, span, TestBook, with_server,
+  add_mark, approve, give_seat, lines_of, mark_body, open_book, publisher, put_lines, reclassify,
+  refusal, reject, release, Span, span, TestBook, with_server, Worker,
 }
+import ./state { SeatRole }
 
 with scenarios
 
@@ -30,6 +31,7 @@ type Action =
   | withdraw(Pick)
   | replace(LineCount, misprint: Place?)
   | next_round
+  | next_round_as(SeatRole?)
   | invoice
   | crash
 
@@ -77,6 +79,7 @@ data ModelInvoice { altered: Set<(Int, Int)>, cents: Int, lines: List<ModelLine>
 // The desk and its model, which take each step together.
 data Twins {
   book: TestBook,
+  author: Worker,  // who makes the marks, and may lose their seat
   round: Int = 1,
   version: Int = 1,
   texts: List<List<Text>> = [page],
@@ -84,11 +87,17 @@ data Twins {
   invoices: List<ModelInvoice> = [],
 }
 
+fn Twins.new() -> Twins {
+  book = open_book("moby")
+  _ = book.upload(page)
+  Twins { book, author: book.seat("coauthor", :author) }
+}
+
 fn Twins.proof(self, round: Int) -> Text { "{@book.path}/proofs/{round}" }
 fn Twins.path(self, mark: ModelMark) -> Text { "{@proof(mark.round)}/marks/{mark.id}" }
 
 fn Twins.maker(self, is_authors: Bool) -> TestClient {
-  if is_authors { @book.author } else { @book.proofreader }
+  if is_authors { @author.client } else { @book.proofreader }
 }
 
 // The place in `marks` of one of the latest few.
@@ -122,6 +131,10 @@ fn Twins.rule(edit self, at: Int, verdict: Str) {
   reply = @book.editor.put("{@path(mark)}/ruling", json.object().put("verdict", verdict).finish())
   expect reply.status() == if is_allowed { 200 } else { 409 }
   if is_allowed { @marks[at].status = verdict }
+}
+
+fn Twins.rule_on_latest(edit self, verdict: Verdict?) {
+  if verdict is some(given) { @rule(@picked(0) else return, given.name) }
 }
 
 fn Twins.reclassify(edit self, at: Int, kind: Kind) {
@@ -159,7 +172,20 @@ fn Twins.replace(edit self, line_count: LineCount, misprint: Place?) {
   @version += 1
 }
 
-fn Twins.next_round(edit self) {
+// The author has this role during the release, or no seat if it's none.
+fn Twins.next_round_as(edit self, role: SeatRole?) {
+  seat = "{@book.path}/people/{@author.id}"
+  if role is some(given) {
+    _ = give_seat(@book.path, @author, given)
+  } else {
+    _ = publisher().delete(seat)
+  }
+
+  @next_round(has_left: role != :author)
+  _ = give_seat(@book.path, @author, :author)
+}
+
+fn Twins.next_round(edit self, has_left: Bool = false) {
   live = @marks.filter(mark => mark.round == @round and mark.status != "rejected")
   has_clash = live.any(mark => live.any(other => mark.clashes_with(other)))
   overlaps = @book.editor.get("{@proof(@round)}/overlaps")
@@ -168,8 +194,19 @@ fn Twins.next_round(edit self) {
     expect overlaps.contains(mark.id) == is_disputed
   }
 
-  expect release(@book.editor, @proof(@round)).status() == if has_clash { 409 } else { 200 }
-  if has_clash { return }
+  orphans = live.filter(mark => has_left and mark.kind is :alteration and mark.status == "pending")
+  reply = release(@book.editor, @proof(@round))
+  if has_clash {
+    expect refusal(reply) == "409 overlaps"
+    return
+  }
+
+  if not orphans.is_empty() {
+    expect refusal(reply) == "409 needs_ruling" and orphans.any(mark => reply.contains(mark.id))
+    return
+  }
+
+  expect reply.status() == 200
 
   for edit mark in @marks {
     if mark.status == "pending" { mark.status = "approved" }
@@ -219,6 +256,7 @@ fn Twins.take_step(edit self, action: Action) {
     :withdraw(pick) => @withdraw(@picked(pick) else return)
     :replace(line_count, misprint) => @replace(line_count, misprint)
     :next_round => @next_round()
+    :next_round_as(role) => @next_round_as(role)
     :invoice => @invoice()
     :crash => {
       kill()
@@ -294,8 +332,7 @@ fn Twins.compare_corrections(self) {
 test "the desk agrees with a plain model" (actions: Actions) {
   set_time_limit(5m)
   with_server(() => {
-    var twins = Twins { book: open_book("moby") }
-    _ = twins.book.upload(page)
+    var twins = Twins()
     for action in actions + [Action.next_round, Action.invoice] {
       twins.take_step(action)
       twins.compare_bills()
@@ -313,8 +350,7 @@ type Disputes = List<(Pick, Kind, Bool)> where it.size <= 12
 test "invoices agree with the model however their marks are reclassified" (disputes: Disputes) {
   set_time_limit(5m)
   with_server(() => {
-    var twins = Twins { book: open_book("moby") }
-    _ = twins.book.upload(page)
+    var twins = Twins()
     for _ in 0..2 {
       for action in [Action.alter(4, 5), :alter(0, 4), :next_round] { twins.take_step(action) }
     }
@@ -335,17 +371,37 @@ type Draft = List<(Place, Length, Verdict?, LineCount, Place?)> where 1 <= it.si
 test "replacements agree with the model whatever marks are on the proof" (draft: Draft) {
   set_time_limit(5m)
   with_server(() => {
-    var twins = Twins { book: open_book("moby") }
-    _ = twins.book.upload(page)
+    var twins = Twins()
     for (first, length, verdict, line_count, misprint) in draft {
       twins.take_step(:alter(first, length))
-      if verdict is some(:approved) { twins.take_step(:approve(0)) }
-      if verdict is some(:rejected) { twins.take_step(:reject(0)) }
+      twins.rule_on_latest(verdict)
       twins.replace(line_count, misprint)
     }
 
     twins.compare_texts()
     twins.compare_bills()
+  })
+}
+
+type LeftBehind = List<(Place, Kind, Kind, Verdict?)> where 1 <= it.size <= 4
+
+// Nor do they often release a proof with pending alterations while their maker is away.
+test "releases agree with the model whatever became of the author" (
+  left: LeftBehind,
+  role: SeatRole?,
+) {
+  set_time_limit(5m)
+  with_server(() => {
+    var twins = Twins()
+    for (first, marked_as, kind, verdict) in left {
+      twins.mark(true, marked_as, first, 1, version: 1)
+      twins.take_step(:reclassify(0, kind))
+      twins.rule_on_latest(verdict)
+    }
+
+    twins.next_round_as(role)
+    twins.compare_bills()
+    twins.compare_corrections()
   })
 }
 

@@ -153,6 +153,28 @@ pub fn State.has_approved_rival(self, reader: Reader, round: Int, mark: Mark) ->
   @markup(reader, round)?.has_approved_rival(mark)
 }
 
+// An alteration that no editor has ruled on, and whose maker isn't now one of the book's authors.
+pub fn State.orphaned_alteration(self, reader: Reader, round: Int) -> Mark? {
+  claim if result is some(found) {
+    any id: Text { mark_at(@marks, reader, round, id) == found }
+  }
+
+  claim if result is some(found) { @is_orphaned(reader.owner, found) }
+  claim if result is none {
+    every id: Text {
+      if mark_at(@marks, reader, round, id) is some(mark) { not @is_orphaned(reader.owner, mark) }
+    }
+  }
+
+  gather(@marks, reader, round).first_where(mark => @is_orphaned(reader.owner, mark))
+}
+
+fn State.is_orphaned(self, book: Str, mark: Mark) -> Bool {
+  mark.kind is :alteration
+    and mark.ruling is none
+    and @seats.get((book, mark.proposal.maker)) != :author
+}
+
 // The marks that touch a line which `lines` would change or drop, if it replaced the proof's text.
 // They're by id.
 pub fn State.disturbed_marks(self, reader: Reader, round: Int, lines: [Line]) -> Map<Text, Mark> {
@@ -298,6 +320,16 @@ pub State is saved_state.Stored {
     kept_released_when_settled =
       tx.keeps_rule("a proof isn't released while its marks overlap", released_when_settled)
     proved require kept_released_when_settled
+
+    released_without_orphans = proofs.all_changes(before.proofs, ((book, round), _, new_row) => {
+      reader = private_rows.read_as(book)
+      opened(new_row, reader)?.is_released() == false
+        or after.orphaned_alteration(reader, round) is none
+    })
+
+    kept_released_without_orphans =
+      tx.keeps_rule("a release approves only its book's authors' alterations", released_without_orphans)
+    proved require kept_released_without_orphans
 
     marked_by_right = marks.all_changes(before.marks, ((book, _, _), old_row, new_row) => {
       reader = private_rows.read_as(book)

@@ -344,6 +344,20 @@ test "a proof isn't released while its marks overlap" {
   expect allows(before, "editor", state => put_proof(edit state, true)) == (verdict is :rejected)
 }
 
+test "a release approves only its book's authors' alterations" {
+  (role, kind) = (each(Role.all), each(markup.Kind.all))
+  mark = Mark { ..each(new_mark(:author), ruled(:approved), ruled(:rejected)), kind }
+  var before = in_proof()
+  put_mark(edit before, mark)
+  before.seats.put(("moby", "coauthor"), :author)
+  before.seats.put(("emma", "author"), :author)
+  before.seats.remove(("moby", "author"))
+  if role is not :publisher { before.seats.put(("moby", "author"), role) }
+
+  expect allows(before, "editor", state => put_proof(edit state, true))
+    == (role is :author or kind is :fix or mark.ruling is not none)
+}
+
 test "a released proof's corrections never change" {
   expect not allows(released(), "author", state => revise(edit state, new_mark(:author, "m2")))
   expect not allows(released(), "author", state => {
