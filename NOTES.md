@@ -22,9 +22,10 @@
 16. A replacement happens whole or not at all, and a proof's `line_count` is always the number of its lines.
 17. A replacement uses up no round, and changes no other round.
 18. A mark is made only on the version that it names, and each replacement makes the next version.
+19. A release never approves a pending alteration whose maker is no longer one of the book's authors.
 
 ## Other rules
-- A mark that overlaps nothing needs no ruling. A release approves it even if it was made after the editor last looked, and a rewrite that its author called a fix is free until it's reclassified.
+- A release approves a pending mark even if it was made after the editor last looked, and a rewrite that its author called a fix is free until it's reclassified.
 - A line that's altered in two rounds counts as two.
 - Only the lines of the proof that a mark touches are counted, so a paragraph that's inserted in one line counts as one line.
 - Marks don't move when a proof's text is replaced, so adding a missing page above one usually changes the text under it. Its maker withdraws it first. If they can't, the editor rejects the proof's marks and releases it.
@@ -39,7 +40,8 @@
 - A mark can't be edited. Its maker withdraws it and marks again, and a withdrawn mark is gone.
 - A mark may leave the text as it is, so that its note can ask for something else, such as italics.
 - To take in the last line's break, a range may end at offset 0 of the line after it.
-- A person who loses their seat, or changes role, leaves their marks as they were. Without a seat, they can't withdraw them.
+- A person who loses their seat, or changes role, leaves their marks as they were. Without a seat, they can't withdraw them. An alteration that an editor approved before they left is still billed.
+- An author whose token is revoked is still an author while they have the seat, so a release approves their alterations.
 - Books, proofs and people are never deleted, and a release can't be undone. A closed book stays in memory too, and once that's three quarters full, no book takes new marks until the server is given more.
 - A price has at most two decimal places, is at most 1,000,000, and is in the publisher's one currency.
 - A book has at most 50 rounds. A proof has at most 100,000 lines of 1,000 characters, and its upload or replacement at most 16 MiB of JSON.

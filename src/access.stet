@@ -125,6 +125,11 @@ pub fn has_approved_rival(state: State, viewer: Viewer, round: Int, marked: Mark
   error.found(state.has_approved_rival(viewer.reader, round, marked))
 }
 
+pub fn orphaned_alteration(state: State, viewer: Viewer, round: Int) -> Mark? {
+  viewer.permit(:see_marks)
+  state.orphaned_alteration(viewer.reader, round)
+}
+
 pub fn disturbed_marks(state: State, viewer: Viewer, round: Int, lines: [Line]) -> Map<Text, Mark> {
   viewer.permit(:see_marks)
   state.disturbed_marks(viewer.reader, round, lines)

@@ -28,6 +28,14 @@ fn release_proof(caller: SignedIn<Text>, request: Request, book: Str, round: Int
       fail error.conflict("some marks still overlap", code: "overlaps")
     }
 
+    if access.orphaned_alteration(state, viewer, round) is some(mark) {
+      // The server made the id, so it's safe to log.
+      fail error.conflict(
+        error.any_text("the maker of alteration {mark.id} isn't an author now, so rule on it"),
+        code: "needs_ruling",
+      )
+    }
+
     proof.release = Release { editor: tx.user_id, at: tx.now }
     state.proofs.put((book, round), Private(book, proof))
     http.json_of(200, proofs.view(round, proof))

@@ -327,8 +327,10 @@ pub State is saved_state.Stored {
         or after.orphaned_alteration(reader, round) is none
     })
 
-    kept_released_without_orphans =
-      tx.keeps_rule("a release approves only its book's authors' alterations", released_without_orphans)
+    kept_released_without_orphans = tx.keeps_rule(
+      "a release approves only its book's authors' alterations",
+      released_without_orphans,
+    )
     proved require kept_released_without_orphans
 
     marked_by_right = marks.all_changes(before.marks, ((book, _, _), old_row, new_row) => {
