@@ -2,8 +2,8 @@ import json
 import tasks
 import server/scenarios { kill, set_disk_fault, start, wait }
 import ./scenes {
-  add_mark, approve, hire, lines_of, mark_body, mark_version, open_book, publisher, put_lines,
-  refusal, reject, release, span, TestBook, with_server,
+  add_mark, approve, hire, id_of, lines_of, mark_body, mark_version, open_book, publisher,
+  put_lines, refusal, reject, release, span, TestBook, with_server,
 }
 
 with scenarios
@@ -322,5 +322,37 @@ test "a mark is refused unless it names the proof's version" {
     expect refusal(mark_version(book.author, proof, 1, span(2, 0, 2, 5))) == "409 released"
     expect book.typesetter.post("{book.path}/proofs", body).int_at("version") == 1
     expect book.author.post("{book.path}/proofs/2/marks", unversioned).status() == 201
+  })
+}
+
+test "a replacement removes just the rejected marks whose lines it changes" {
+  with_server(() => {
+    book = open_book("moby", price: "2.50", free_lines: 0)
+    proof = book.upload(["Wrong", "file", "End"])
+    wrong = add_mark(book.proofreader, proof, :fix, span(1, 0, 1, 5))
+    file = add_mark(book.proofreader, proof, :fix, span(2, 0, 2, 4))
+    end = add_mark(book.proofreader, proof, :fix, span(3, 0, 3, 3))
+    for mark in [wrong, end] { expect reject(book.editor, mark).status() == 200 }
+
+    lines: List<Text> = [opening[0], opening[1], "End"]
+    refused = put_lines(book.editor, proof, lines)
+    expect refusal(refused) == "409 marked"
+    expect book.editor.get("{proof}/marks").int_at("items.size") == 3
+
+    expect reject(book.editor, file).status() == 200
+    expect put_lines(book.editor, proof, lines).status() == 200
+    expect refused.text_at("message").contains(" 2:0 ")  // That's the mark which was pending.
+    for mark in [wrong, file] { expect book.editor.get(mark).status() == 404 }
+    kill()
+    start([])
+    for mark in [wrong, file] { expect book.editor.get(mark).status() == 404 }
+
+    left = book.editor.get("{proof}/marks")
+    expect left.int_at("items.size") == 1 and left.text_at("items.0.id") == id_of(end)
+    expect left.text_at("items.0.status") == "rejected" and left.text_at("items.0.excerpt") == "End"
+
+    expect approve(book.editor, end).status() == 200 and release(book.editor, proof).status() == 200
+    corrections = book.typesetter.get("{proof}/corrections")
+    expect corrections.int_at("items.size") == 1 and corrections.text_at("items.0.id") == id_of(end)
   })
 }
