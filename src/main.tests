@@ -160,16 +160,18 @@ fn Twins.replace(edit self, line_count: LineCount, misprint: Place?) {
   })
 
   was = @texts[@round - 1]
-  is_allowed = @marks
-    .filter(mark => mark.round == @round)
-    .all(mark => { mark.lines().all(line => lines.get(line) == was[line]) })
+  disturbed = @marks.filter(mark => {
+    mark.round == @round and mark.lines().any(line => lines.get(line) != was[line])
+  })
 
+  is_allowed = disturbed.all(mark => mark.status == "rejected")
   expect put_lines(@book.editor, @proof(@round), lines).status()
     == if is_allowed { 200 } else { 409 }
   if not is_allowed { return }
 
   @texts[@round - 1] = lines
   @version += 1
+  @marks.retain(mark => not disturbed.has(mark))
 }
 
 // The author has this role during the release, or no seat if it's none.
@@ -307,6 +309,16 @@ fn Twins.compare_invoice_lines(self) {
   }
 }
 
+fn Twins.compare_marks(self) {
+  for round in 1..=@round {
+    marks = @marks.filter(mark => mark.round == round)
+    expect @book.editor.get("{@proof(round)}/marks").int_at("items.size") == marks.size
+    for mark in marks {
+      expect @book.editor.get(@path(mark)).text_at("status") == mark.status
+    }
+  }
+}
+
 fn Twins.compare_texts(self) {
   listed = @book.author.get("{@book.path}/proofs")
   expect listed.int_at("items.size") == @round
@@ -339,6 +351,7 @@ test "the desk agrees with a plain model" (actions: Actions) {
     }
 
     twins.compare_texts()
+    twins.compare_marks()
     twins.compare_corrections()
     twins.compare_invoice_lines()
   })
@@ -379,6 +392,7 @@ test "replacements agree with the model whatever marks are on the proof" (draft:
     }
 
     twins.compare_texts()
+    twins.compare_marks()
     twins.compare_bills()
   })
 }

@@ -6,7 +6,7 @@ import server/private_rows { Private }
 import server/verbs { Verbs }
 import ./access { Viewer }
 import ./paging { WantedByNumber }
-import ./state { database, Lines, Proof, ProofText, Release, State }
+import ./state { database, Lines, mark_at, Proof, ProofText, Release, State }
 
 pub fn add_routes(edit router: http.Router<Text>) {
   router.with(http.Options { max_body: 16 << 20, cpu: 5s }, group => {
@@ -90,12 +90,30 @@ fn replace_lines(
 
 fn replace_text(edit state: State, viewer: Viewer, round: Int, lines: Lines, now: Moment) -> Proof {
   spec key = (viewer.book(), round)
+  spec reader = private_rows.read_as(viewer.book())
 
-  // It uses up no round, and changes no other round and no mark.
+  // It uses up no round, and changes no other round.
   claim if succeeds { (old state).proofs.row(key) is not none }
   claim state.proofs.differs_only_at((old state).proofs, key)
   claim state.texts.differs_only_at((old state).texts, key)
-  claim identical(state.marks, (old state).marks)
+
+  // Each mark stays as it is, unless it's removed from this proof.
+  claim every at: (Text, Int, Text) {
+    identical(state.marks.row(at), (old state).marks.row(at))
+      or (succeeds and (at.0, at.1) == key and state.marks.row(at) is none)
+  }
+
+  // Nothing stops an editor but a pending or approved mark on a line that would change. So they can
+  // always clear the way, by rejecting marks.
+  claim if viewer.role_in_book() is :editor
+      and (old state).proofs.row(key)?.read(reader)?.is_released() == false
+      and (old state).texts.row(key)?.read(reader) is some(text) {
+    succeeds == every id: Text {
+      if mark_at((old state).marks, reader, round, id) is some(mark) and mark.stands() {
+        mark.range().survives(text.lines, lines)
+      }
+    }
+  }
 
   viewer.permit(:replace)
   was = access.open_proof(state, viewer, round)
