@@ -1,8 +1,5 @@
 # Notes
 
-## Open questions
-- **What should replacing a proof do to its marks?** The ticket doesn't mention them, and rules 6 and 9 protect the text under them. So the marks stay, and a replacement gets 409 `marked` just if it would change the text under one, or leave one outside the text. Rejected marks count too, and can't be withdrawn, so a wrong proof may still have to be released once it's been ruled on. Should a replacement discard such marks instead?
-
 ## Rules that must always hold
 1. The typesetter never gets two corrections that overlap, nor any mark before an editor has released its proof.
 2. Once a proof is released, its corrections stay as they are: none is added, lost, reworded or ruled on again.
@@ -23,12 +20,13 @@
 17. A replacement uses up no round, and changes no other round.
 18. A mark is made only on the version that it names, and each replacement makes the next version.
 19. A release never approves a pending alteration whose maker is no longer one of the book's authors.
+20. A replacement removes no mark but a rejected one whose lines it changes or drops, and a rejected mark never stops one.
 
 ## Other rules
 - A release approves a pending mark even if it was made after the editor last looked, and a rewrite that its author called a fix is free until it's reclassified.
 - A line that's altered in two rounds counts as two.
 - Only the lines of the proof that a mark touches are counted, so a paragraph that's inserted in one line counts as one line.
-- Marks don't move when a proof's text is replaced, so adding a missing page above one usually changes the text under it. Its maker withdraws it first. If they can't, the editor rejects the proof's marks and releases it.
+- Marks don't move when a proof's text is replaced, so adding a missing page above one usually changes its lines. Its maker withdraws it first, or the editor rejects it, and it's made again on the new version.
 - A mark gets `replaced` for any other version, even if the lines that it touches are the same in both.
 - An author who's made the book's editor may rule on and reclassify their own marks.
 - An invoice is issued if any line is added or removed, even if its amount is zero. A change to which marks touch a line isn't enough.
@@ -45,5 +43,5 @@
 - Books, proofs and people are never deleted, and a release can't be undone. A closed book stays in memory too, and once that's three quarters full, no book takes new marks until the server is given more.
 - A price has at most two decimal places, is at most 1,000,000, and is in the publisher's one currency.
 - A book has at most 50 rounds. A proof has at most 100,000 lines of 1,000 characters, and its upload or replacement at most 16 MiB of JSON.
-- Each person may have 20,000 marks on a proof, with 16 MiB of replacements and notes in all. Their rejected marks count, and their withdrawn ones don't.
+- Each person may have 20,000 marks on a proof, with 16 MiB of replacements and notes in all. Their rejected marks count, until a replacement removes them, and their withdrawn ones don't.
 - A mark's replacement has at most 5,000 characters, a note 1,000, and a name or a title 300.

@@ -461,11 +461,35 @@ test "whatever fails, a replacement happens whole or not at all" {
   with_server(() => {
     book = open_book("moby")
     proof = book.upload(["Wrong"])
+    rejected = add_mark(book.proofreader, proof, :fix, span(1, 0, 1, 5))
+    _ = reject(book.editor, rejected)
     reply = simulate(() => put_lines(book.editor, proof, page))
 
     lines = lines_of(book.author, proof)
     expect lines == page or (lines == ["Wrong"] and reply.end is not :status(200))
-    expect book.author.get("{book.path}/proofs").int_at("items.0.line_count") == lines.size
+    listed = book.author.get("{book.path}/proofs")
+    expect listed.int_at("items.0.line_count") == lines.size
+    expect listed.int_at("items.0.version") == if lines == page { 2 } else { 1 }
+    expect book.editor.get(rejected).status() == if lines == page { 404 } else { 200 }
+  })
+}
+
+test "a rejected mark is either approved or removed, when editors try both at once" {
+  with_server(() => {
+    book = open_book("moby")
+    proof = book.upload(["Wrong"])
+    other = book.seat("other editor", :editor).client
+    mark = add_mark(book.proofreader, proof, :fix, span(1, 0, 1, 5))
+    _ = reject(book.editor, mark)
+    statuses = simulate(only: [], () => tasks.map_index(2, i => {
+      if i == 0 {
+        put_lines(book.editor, proof, page).status()
+      } else {
+        approve(other, mark).status()
+      }
+    }))
+
+    expect statuses == [200, 404] or statuses == [409, 200]
   })
 }
 

@@ -118,15 +118,16 @@ fn replace_text(edit state: State, viewer: Viewer, round: Int, lines: Lines, now
   viewer.permit(:replace)
   was = access.open_proof(state, viewer, round)
   disturbed = access.disturbed_marks(state, viewer, round, lines)
-  starts = disturbed.map((_, mark) => (mark.range().from.line, mark.range().from.offset))
-  if starts.min() is some((line, offset)) {
+  holding = disturbed.values().filter(mark => mark.stands()).map(mark => mark.range().from)
+  if holding.min_by(from => (from.line, from.offset)) is some(first) {
     fail error.conflict(
-      "a line that the mark at {line}:{offset} touches would change",
+      "a line that the mark at {first.line}:{first.offset} touches would change",
       code: "marked",
     )
   }
 
   book = viewer.book()
+  for id, _ in disturbed { state.marks.remove((book, round, id)) }
   proof = Proof { line_count: lines.size, uploaded_at: now, version: was.version + 1 }
   state.proofs.put((book, round), Private(book, proof))
   state.texts.put((book, round), Private(book, ProofText { lines }))

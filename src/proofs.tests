@@ -181,14 +181,13 @@ test "a replaced proof's round goes on as usual, and no other round changes" {
   })
 }
 
-test "a replacement can't change the text under a mark, whatever the ruling on it" {
-  verdict = each("pending", "approved", "rejected")
+test "a replacement can't change the text under a pending or approved mark" {
+  verdict = each("pending", "approved")
   with_server(() => {
     book = open_book("moby")
     proof = book.upload(opening)
     mark = add_mark(book.author, proof, :alteration, span(2, 17, 3, 3))
     if verdict == "approved" { _ = approve(book.editor, mark) }
-    if verdict == "rejected" { _ = reject(book.editor, mark) }
 
     shifted = put_lines(book.editor, proof, ["Loomings", opening[0], opening[1], opening[2]])
     expect refusal(shifted) == "409 marked" and shifted.text_at("message").contains(" 2:17 ")
@@ -198,8 +197,12 @@ test "a replacement can't change the text under a mark, whatever the ruling on i
 
     if verdict == "pending" {
       expect book.author.delete(mark).status() == 204
-      expect put_lines(book.editor, proof, ["Short"]).status() == 200
+    } else {
+      expect reject(book.editor, mark).status() == 200
     }
+
+    expect put_lines(book.editor, proof, ["Short"]).status() == 200
+    expect book.author.get(mark).status() == 404
   })
 }
 

@@ -243,12 +243,36 @@ pub State is saved_state.Stored {
     same_marked_text = texts.all_changes(before.texts, ((book, round), old_row, new_row) => {
       reader = private_rows.read_as(book)
       text = new_row?.read(reader) else return true
-      old_row is none or before.disturbed_marks(reader, round, text.lines).is_empty()
+      old_row is none
+        or before.disturbed_marks(reader, round, text.lines)
+          .all((id, _) => not marks.has((book, round, id)))
     })
 
     kept_same_marked_text =
       tx.keeps_rule("the lines that a mark touches never change", same_marked_text)
     proved require kept_same_marked_text
+
+    // This goes by the version, since a replacement may leave the text as it is.
+    removed_by_right = proofs.all_changes(before.proofs, ((book, round), _, _) => {
+      if not is_replaced(before, after, book, round) { return true }
+      reader = private_rows.read_as(book)
+      disturbed = texts.read((book, round), row => {
+        text = row.read(reader) else panic("a book owns its proofs")
+        before.disturbed_marks(reader, round, text.lines)
+      }) else return false
+
+      marks.all_changes(before.marks, (key, _, new_row) => {
+        new_row is not none
+          or (key.0, key.1) != (book, round)
+          or disturbed.get(key.2)?.stands() == false
+      })
+    })
+
+    kept_removed_by_right = tx.keeps_rule(
+      "a replacement removes only rejected marks whose lines it changes",
+      removed_by_right,
+    )
+    proved require kept_removed_by_right
 
     // So a version stands for just one text.
     versioned = texts.all_changes(before.texts, ((book, round), _, _) => {
@@ -333,7 +357,9 @@ pub State is saved_state.Stored {
     )
     proved require kept_released_without_orphans
 
-    marked_by_right = marks.all_changes(before.marks, ((book, _, _), old_row, new_row) => {
+    marked_by_right = marks.all_changes(before.marks, ((book, round, _), old_row, new_row) => {
+      // There's a rule above for the marks that a replacement removes.
+      if new_row is none and is_replaced(before, after, book, round) { return true }
       reader = private_rows.read_as(book)
       role = before.role_in(book, tx.user_id, tx.role)
       may_change_mark(tx.user_id, role, opened(old_row, reader), opened(new_row, reader))
@@ -476,6 +502,10 @@ fn State.admits(self, tx: Tx, book: Str) -> Bool { @role_in(book, tx.user_id, tx
 // It's 0 until the proof is uploaded.
 fn State.version(self, book: Str, round: Int) -> Int {
   opened(@proofs.get((book, round)), private_rows.read_as(book))?.version else 0
+}
+
+fn is_replaced(before: State, after: State, book: Str, round: Int) -> Bool {
+  before.texts.has((book, round)) and after.version(book, round) != before.version(book, round)
 }
 
 fn State.is_within_quota(self, book: Str, round: Int, maker: Str) -> Bool {

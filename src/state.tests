@@ -106,6 +106,43 @@ test "the lines that a mark touches never change" {
   expect not allows(before, "editor", state => replace_text(edit state, "Tell me Ishmael."))
 }
 
+test "a replacement removes only rejected marks whose lines it changes" {
+  (role, line) = (each(Role.all), each(Line("Call me Ishmael."), Line("Call me Ahab.")))
+  mark = each(new_mark(:author), new_mark(:editor), ruled(:approved), ruled(:rejected))
+  var before = in_proof()
+  put_mark(edit before, mark)
+  is_allowed = allows(before, role.name, state => {
+    replace_text(edit state, line)
+    state.marks.remove(("moby", 1, "m1"))
+  })
+
+  expect is_allowed == (role is :editor and line == "Call me Ahab." and not mark.stands())
+}
+
+test "a replacement removes no rejected mark from another line, round or book" {
+  (book, round) = each(("moby", 1), ("moby", 2), ("emma", 1))
+  var before = in_proof()
+  before.seats.put(("emma", "editor"), :editor)
+  before.marks.put((book, round, "m1"), Private(book, ruled(:rejected)))
+  before.proofs.put((book, round), Private(book, Proof {
+    line_count: 1,
+    uploaded_at: Moment.epoch(),
+  }))
+
+  lines: Lines = [
+    if (book, round) == ("moby", 1) { "Call me Ishmael." } else { "Loomings" },
+    "Some",
+  ]
+  for is_removed in [false, true] {
+    expect is_removed != allows(before, "editor", state => {
+      proof = Proof { line_count: 2, uploaded_at: Moment.epoch(), version: 2 }
+      state.proofs.put(("moby", 1), Private("moby", proof))
+      state.texts.put(("moby", 1), Private("moby", ProofText { lines }))
+      if is_removed { state.marks.remove((book, round, "m1")) }
+    })
+  }
+}
+
 test "each new text is its proof's next version" {
   version = each(0..=3)
   expect (version == 1) == allows(staffed(), "editor", state => {
@@ -289,7 +326,7 @@ test "only an editor rules on a mark, and then its maker can't remove it" {
   expect not allows(in_proof(), role.name, state => put_mark(edit state, ruled(:approved)))
 
   var before = in_proof()
-  put_mark(edit before, ruled(:approved))
+  put_mark(edit before, ruled(each(markup.Verdict.all)))
   expect not allows(before, role.name, state => state.marks.remove(("moby", 1, "m1")))
 }
 
