@@ -1,69 +1,13 @@
 // Takes the built server through its largest proof, with the most marks that a person may make,
 // replaces its text, and then invoices a book with the most lines.
-//
-// It starts in an empty folder, with the program's path in PROGRAM, a free port in PORT, and its
-// address in URL.
 import exec
-import json { Json }
-import settings
+import json
 import tasks
 import web
-
-const publisher_token = "the-publishers-own-long-token"
+import ./desk { check, client, Made, mark, publisher_token, put, seat, start }
 
 const line_count = 100_000
 const mark_count = 20_000
-
-data Hired is Json { id: Text, token: Text }
-data Made is Json { id: Text }
-
-// Starts the server, and waits until it says that it's ready.
-fn start() -> exec.Child {
-  program = settings.program("PROGRAM") else panic("PROGRAM isn't set")
-  options = exec.Start {
-    env: [exec.Variable { name: "PUBLISHER_TOKEN", value: publisher_token }],
-    output: :pipe,
-    error: :inherit,
-    overrides: exec.any_environment(),
-  }
-
-  :started(server) = exec.start(program, options) else panic("the server didn't start")
-  if Exec.stream(server, :output)?.next() is none { panic("the server didn't start") }
-  server
-}
-
-fn client(token: Str) -> web.Client {
-  url = settings.url("URL") else panic("URL isn't set")
-  web.Client { site: web.site(url), auth: web.bearer_from_secret(copy token, url) }
-}
-
-fn seat(book: Str, role: Str) -> web.Client {
-  publisher = client(publisher_token)
-  person = publisher.post_json<Hired>("/people", json.object().put("name", role).finish())
-  body = json.object().put("role", role).finish()
-  request = web.Request { method: "PUT", body: :bytes("application/json", body.bytes) }
-  _ = publisher.request("/books/{book}/people/{person.id}", request)
-  client(person.token)
-}
-
-// A mark on the lines from `first` up to `end`.
-fn mark(kind: Str, first: Int, end: Int, replacement: Str, version: Int = 1) -> Text {
-  range = json
-    .object()
-    .object("from", json.object().put("line", first).put("offset", 0))
-    .object("to", json.object().put("line", end).put("offset", 0))
-  json
-    .object()
-    .object("range", range)
-    .put("replacement", replacement)
-    .put("kind", kind)
-    .put("version", version)
-    .finish()
-}
-
-fn check(holds: Bool, what: Str) {
-  if not holds { panic("expected that {what}") }
-}
 
 fn open_dear_book() -> Text {
   terms = `{"title":"Emma","contract":{"free_lines":0,"price_per_line":1000000}}`
@@ -76,23 +20,33 @@ fn short_lines() -> Text {
 
 fn replace_lines(editor: web.Client, book: Str, lines: List<Text>) {
   body = json.object().put("lines", lines).finish()
-  request = web.Request { method: "PUT", body: :bytes("application/json", body.bytes) }
-  reply = json.parse(editor.request("/books/{book}/proofs/1/lines", request).body)
+  reply = json.parse(editor.request("/books/{book}/proofs/1/lines", put(body)).body)
   check(reply.at("line_count").int() == lines.size, "the proof has its new lines")
 }
 
 // Each of the author's marks covers all of the proof.
-fn estimate_rivals() {
+fn estimate_and_remove_rivals() {
   book = open_dear_book()
-  author = seat(book, "author")
-  _ = seat(book, "editor").post_json<json.Tree>("/books/{book}/proofs", short_lines())
+  (author, editor) = (seat(book, "author"), seat(book, "editor"))
+  _ = editor.post_json<json.Tree>("/books/{book}/proofs", short_lines())
   everything = mark("alteration", 1, line_count + 1, "b")
-  _ = tasks.map_index(mark_count, 32, _ => {
+  rivals = tasks.map_index(mark_count, 32, _ => {
     author.post_json<Made>("/books/{book}/proofs/1/marks", everything)
   })
 
   bill = json.parse(author.get("/books/{book}/bill").body)
   check(bill.at("estimate").at("altered_lines").int() == line_count, "each line is estimated once")
+
+  _ = tasks.map_index(mark_count, 32, i => {
+    editor.request(
+      "/books/{book}/proofs/1/marks/{rivals[i].id}/ruling",
+      put(`{"verdict":"rejected"}`),
+    ).status
+  })
+
+  replace_lines(editor, book, List.filled(line_count - 1, "a"))  // Only the last line is dropped.
+  left = json.parse(editor.get("/books/{book}/proofs/1/marks").body)
+  check(left.at("items").items().count() == 0, "every rejected mark is removed")
 }
 
 fn invoice_largest_book() {
@@ -152,12 +106,7 @@ fn main() {
   overlaps = json.parse(editor.get("/books/{book}/proofs/1/overlaps").body)
   check(overlaps.at("items").item(0).at("marks").items().count() == mark_count, "all overlap")
 
-  rejection = web.Request {
-    method: "PUT",
-    body: :bytes("application/json", `{"verdict":"rejected"}`),
-  }
-
-  _ = editor.request("/books/{book}/proofs/1/marks/{rival}/ruling", rejection)
+  _ = editor.request("/books/{book}/proofs/1/marks/{rival}/ruling", put(`{"verdict":"rejected"}`))
 
   // The author has made all the marks that they may, and that doesn't stop anyone else.
   fix = mark("fix", line_count, line_count + 1, "whale", version: 3)
@@ -180,7 +129,7 @@ fn main() {
   bill = json.parse(author.get("/books/{book}/bill").body)
   check(bill.at("amount").json() == "249737.50", "99,895 lines are charged")
 
-  estimate_rivals()
+  estimate_and_remove_rivals()
   invoice_largest_book()
   check(exec.stop(server, :term, 10s) is :exited(0), "the server stops cleanly")
 }
