@@ -12,15 +12,15 @@ pub const publisher_token = "the-publishers-own-long-token"
 data Hired is Json { id: Text, token: Text }
 pub data Made is Json { id: Text }
 
-// Starts the server, and waits until it says that it's ready.
-pub fn start() -> exec.Child {
+// Starts the server, and waits until it says that it's ready. `memory` is its limit, as in "512M".
+pub fn start(memory: Str? = none) -> exec.Child {
   program = settings.program("PROGRAM") else panic("PROGRAM isn't set")
-  options = exec.Start {
-    env: [exec.Variable { name: "PUBLISHER_TOKEN", value: publisher_token }],
-    output: :pipe,
-    error: :inherit,
-    overrides: exec.any_environment(),
+  var env: List<exec.Variable> = [exec.Variable { name: "PUBLISHER_TOKEN", value: publisher_token }]
+  if memory is some(limit) {
+    env.push(exec.Variable { name: "STET_MEMORY", value: limit })
   }
+
+  options = exec.Start { env, output: :pipe, error: :inherit, overrides: exec.any_environment() }
 
   :started(server) = exec.start(program, options) else panic("the server didn't start")
   if Exec.stream(server, :output)?.next() is none { panic("the server didn't start") }
