@@ -1,5 +1,8 @@
 # Notes
 
+## Open questions
+- **Should a release be refused once even rulings have no room?** They go on when memory is full, but only until the store's small reserve is used up (README.md has the limits). A release may still work then, and bill an alteration that the editor has just failed to reject.
+
 ## Rules that must always hold
 1. The typesetter never gets two corrections that overlap, nor any mark before an editor has released its proof.
 2. Once a proof is released, its corrections stay as they are: none is added, lost, reworded or ruled on again.
@@ -40,7 +43,7 @@
 - To take in the last line's break, a range may end at offset 0 of the line after it.
 - A person who loses their seat, or changes role, leaves their marks as they were. Without a seat, they can't withdraw them. An alteration that an editor approved before they left is still billed.
 - An author whose token is revoked is still an author while they have the seat, so a release approves their alterations.
-- Books, proofs and people are never deleted, and a release can't be undone. A closed book stays in memory too, and once that's three quarters full, no book takes new marks until the server is given more.
+- Books, proofs and people are never deleted, and a release can't be undone. A closed book stays in memory too, so a full memory stays full until the server is given more.
 - A price has at most two decimal places, is at most 1,000,000, and is in the publisher's one currency.
 - A book has at most 50 rounds. A proof has at most 100,000 lines of 1,000 characters, and its upload or replacement at most 16 MiB of JSON.
 - Each person may have 20,000 marks on a proof, with 16 MiB of replacements and notes in all. Their rejected marks count, until a replacement removes them, and their withdrawn ones don't.

@@ -46,6 +46,7 @@ fn rule(
   database.write(request, caller, (state, tx) => {
     viewer = access.writer_for(state, tx, book)
     viewer.permit(:rule)
+    tx.allow_when_full()  // or an author could be billed for a mark that can't be rejected
     _ = access.open_proof(state, viewer, round)
     var mark = access.mark(state, viewer, round, id)
     if new.verdict is :approved and access.has_approved_rival(state, viewer, round, mark) {
@@ -73,6 +74,7 @@ fn reclassify(
   database.write(request, caller, (state, tx) => {
     viewer = access.writer_for(state, tx, book)
     viewer.permit(:rule)
+    tx.allow_when_full()  // as for a ruling
     var mark = access.mark(state, viewer, round, id)
     access.check_not_closed(state, viewer)
     if new.kind is :alteration and not mark.proposal.is_by_author {
