@@ -6,7 +6,7 @@ import server/private_rows { Private }
 import server/verbs { Verbs }
 import ./access { Viewer }
 import ./paging { WantedByNumber }
-import ./state { database, Lines, mark_at, Proof, ProofText, Release, State }
+import ./state { database, Lines, mark_at, MarkTable, Proof, ProofText, Release, State }
 
 pub fn add_routes(edit router: http.Router<Text>) {
   router.with(http.Options { max_body: 16 << 20, cpu: 5s }, group => {
@@ -97,10 +97,29 @@ fn replace_text(edit state: State, viewer: Viewer, round: Int, lines: Lines, now
   claim state.proofs.differs_only_at((old state).proofs, key)
   claim state.texts.differs_only_at((old state).texts, key)
 
+  // It saves the text that was sent, as the next version.
+  claim if succeeds {
+    state.texts.row(key)?.read(reader) is some(text)
+      and text.lines == lines
+      and state.proofs.row(key)?.read(reader) == result
+      and result.line_count == lines.size
+      and (old state).proofs.row(key)?.read(reader)?.version == result.version - 1
+  }
+
   // Each mark stays as it is, unless it's removed from this proof.
   claim every at: (Text, Int, Text) {
     identical(state.marks.row(at), (old state).marks.row(at))
       or (succeeds and (at.0, at.1) == key and state.marks.row(at) is none)
+  }
+
+  // It removes just the marks that touch a line which it changes or drops, and they're rejected.
+  claim if succeeds and (old state).texts.row(key)?.read(reader) is some(text) {
+    every id: Text {
+      if mark_at((old state).marks, reader, round, id) is some(mark) {
+        is_kept = state.marks.row((key.0, round, id)) is not none
+        is_kept == mark.range().survives(text.lines, lines) and (is_kept or not mark.stands())
+      }
+    }
   }
 
   // Nothing stops an editor but a pending or approved mark on a line that would change. So they can
@@ -127,11 +146,20 @@ fn replace_text(edit state: State, viewer: Viewer, round: Int, lines: Lines, now
   }
 
   book = viewer.book()
-  for id, _ in disturbed { state.marks.remove((book, round, id)) }
+  remove_marks(edit state.marks, book, round, disturbed.keys())
   proof = Proof { line_count: lines.size, uploaded_at: now, version: was.version + 1 }
   state.proofs.put((book, round), Private(book, proof))
   state.texts.put((book, round), Private(book, ProofText { lines }))
   proof
+}
+
+fn remove_marks(edit marks: MarkTable, book: Str, round: Int, ids: [Text]) {
+  claim every at: (Text, Int, Text) {
+    is_listed = at.0 == book and at.1 == round and ids.has(at.2)
+    if is_listed { marks.row(at) is none } else { identical(marks.row(at), (old marks).row(at)) }
+  }
+
+  for id in ids { marks.remove((book, round, id)) }
 }
 
 pub data ProofsView is Json { items: List<ProofView> }

@@ -170,6 +170,10 @@ pub fn State.orphaned_alteration(self, reader: Reader, round: Int) -> Mark? {
 }
 
 fn State.is_orphaned(self, book: Str, mark: Mark) -> Bool {
+  // The rules and the release both call this, so they'd agree on a mistake in it.
+  spec is_authors = @role_in(book, mark.proposal.maker, 0) == :author
+  claim result == (mark.status(false) is :pending and mark.kind is not :fix and not is_authors)
+
   mark.kind is :alteration
     and mark.ruling is none
     and @seats.get((book, mark.proposal.maker)) != :author
