@@ -47,4 +47,5 @@
 - A price has at most two decimal places, is at most 1,000,000, and is in the publisher's one currency.
 - A book has at most 50 rounds. A proof has at most 100,000 lines of 1,000 characters, and its upload or replacement at most 16 MiB of JSON.
 - Each person may have 20,000 marks on a proof, with 16 MiB of replacements and notes in all. Their rejected marks count, until a replacement removes them, and their withdrawn ones don't.
+- A replacement has 5 s of CPU time, which is enough to remove about 200,000 rejected marks at once.
 - A mark's replacement has at most 5,000 characters, a note 1,000, and a name or a title 300.

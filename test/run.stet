@@ -102,7 +102,7 @@ fn main() {
     )
   })
 
-  replace_lines(editor, book, lines)  // This time, each mark's text has to be compared.
+  replace_lines(editor, book, lines)  // This time, each mark's lines have to be kept.
   overlaps = json.parse(editor.get("/books/{book}/proofs/1/overlaps").body)
   check(overlaps.at("items").item(0).at("marks").items().count() == mark_count, "all overlap")
 
