@@ -11,7 +11,7 @@
 5. Only a book's editor rules on a mark, reclassifies it or releases a proof, and only in their own name.
 6. The lines that a mark touches never change while it exists, and the contract behind a bill never changes.
 7. Nobody sees or changes a book that they don't work on, apart from the publisher.
-8. Two marks that overlap are never both approved, and an editor who's refused a release is shown the overlaps.
+8. Two marks that overlap are never both approved, and an editor whose release is refused for overlaps is shown them.
 9. A mark lies within its proof's text.
 10. A typesetter learns nothing of a proof's marks but its corrections. Neither a typesetter nor a proofreader learns anything of the contract.
 11. Nobody's marks use up another person's quota.
@@ -47,5 +47,5 @@
 - A price has at most two decimal places, is at most 1,000,000, and is in the publisher's one currency.
 - A book has at most 50 rounds. A proof has at most 100,000 lines of 1,000 characters, and its upload or replacement at most 16 MiB of JSON.
 - Each person may have 20,000 marks on a proof, with 16 MiB of replacements and notes in all. Their rejected marks count, until a replacement removes them, and their withdrawn ones don't.
-- A replacement has 5 s of CPU time, which is enough to remove about 200,000 rejected marks at once.
+- A replacement has 5 s of CPU time, and saves nothing if it needs more. Removing 160,000 rejected marks at once takes about 4 s.
 - A mark's replacement has at most 5,000 characters, a note 1,000, and a name or a title 300.
