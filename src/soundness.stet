@@ -26,7 +26,7 @@ spec fn State.are_approved_apart(self, reader: Reader, round: Int) -> Bool {
   }
 }
 
-// The last line of `State.rules` has every change keep this true.
+// `State.rules` has every change keep this true.
 pub spec fn State.is_sound(self) -> Bool {
   every reader: Reader {
     every round: Int {
