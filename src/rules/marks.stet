@@ -4,12 +4,12 @@ part of state
 fn marking_rules(before: State, after: State, edit tx: Tx) {
   State { marks, .. } = after
 
-  marked_by_right = marks.all_changes(before.marks, ((book, round, _), old_row, new_row) => {
-    // `removal_rules` covers the marks that a replacement removes.
-    if new_row is none and is_replaced(before, after, book, round) { return true }
+  marked_by_right = marks.all_changes(before.marks, ((book, _, _), old_row, new_row) => {
     reader = private_rows.read_as(book)
+    mark = opened(new_row, reader) else return true
     role = before.role_in(book, tx.user_id, tx.role)
-    may_change_mark(tx.user_id, role, opened(old_row, reader), opened(new_row, reader))
+    was = opened(old_row, reader) else return may_add_mark(tx.user_id, role, mark)
+    may_edit_mark(tx.user_id, role, was, mark)
   })
 
   kept_marked_by_right =
@@ -58,20 +58,17 @@ fn marking_rules(before: State, after: State, edit tx: Tx) {
   )
 }
 
-// Whether this person may add, edit or remove a mark. None stands for a mark that isn't there.
-fn may_change_mark(person: Str, role: Role?, before: Mark?, after: Mark?) -> Bool {
-  match (before, after) {
-    (none, some(mark)) => role is some(:author | :proofreader)
-      and mark.proposal.maker == person
-      and mark.proposal.is_by_author == (role == :author)
-      and mark.kind == mark.proposal.marked_as
-      and mark.reclassified_by is none
-      and mark.ruling is none
-    (some(mark), none) => mark.proposal.maker == person and mark.ruling is none
-    (some(was), some(now)) =>
-      role == :editor and now.proposal == was.proposal and is_signed_by(person, was, now)
-    (none, none) => true
-  }
+fn may_add_mark(person: Str, role: Role?, mark: Mark) -> Bool {
+  role is some(:author | :proofreader)
+    and mark.proposal.maker == person
+    and mark.proposal.is_by_author == (role == :author)
+    and mark.kind == mark.proposal.marked_as
+    and mark.reclassified_by is none
+    and mark.ruling is none
+}
+
+fn may_edit_mark(person: Str, role: Role?, was: Mark, now: Mark) -> Bool {
+  role == :editor and now.proposal == was.proposal and is_signed_by(person, was, now)
 }
 
 // Whether any new ruling or kind has this editor's name on it.
@@ -98,10 +95,20 @@ fn State.is_within_quota(self, book: Str, round: Int, maker: Str) -> Bool {
     and @marks.sum_by(it => it.maker, (book, round, maker)) <= max_mark_bytes
 }
 
+// A mark is either withdrawn, or removed along with the replacement of its proof's text.
 fn removal_rules(before: State, after: State, edit tx: Tx) {
   State { proofs, texts, marks, .. } = after
 
-  // This goes by the version, since a replacement may leave the text as it is.
+  withdrawn_by_right = marks.all_changes(before.marks, ((book, round, _), old_row, new_row) => {
+    if new_row is not none or is_replaced(before, after, book, round) { return true }
+    mark = opened(old_row, private_rows.read_as(book)) else return true
+    mark.proposal.maker == tx.user_id and mark.ruling is none
+  })
+
+  kept_withdrawn_by_right =
+    tx.keeps_rule("only its maker withdraws a mark, and not once it's ruled on", withdrawn_by_right)
+  proved require kept_withdrawn_by_right
+
   removed_by_right = proofs.all_changes(before.proofs, ((book, round), _, _) => {
     if not is_replaced(before, after, book, round) { return true }
     reader = private_rows.read_as(book)
@@ -124,6 +131,7 @@ fn removal_rules(before: State, after: State, edit tx: Tx) {
   proved require kept_removed_by_right
 }
 
+// This goes by the version, since a replacement may leave the text as it is.
 fn is_replaced(before: State, after: State, book: Str, round: Int) -> Bool {
   before.texts.has((book, round)) and after.version(book, round) != before.version(book, round)
 }
