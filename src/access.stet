@@ -9,7 +9,7 @@ import ./billing { Contract, Money }
 import ./ledger { Invoice, Snapshot }
 import ./line_sets { LineSet }
 import ./markup { Mark, Markup }
-import ./state { Book, Line, Proof, publisher_rank, Role, State }
+import ./state { Book, contents, Line, opened, Proof, publisher_rank, Role, State }
 
 pub type Action = see_money | see_marks | upload | replace | mark | alter | rule | invoice
 
@@ -68,8 +68,8 @@ pub data Cover { title: Text, contract: Contract? }
 pub fn cover(state: State, viewer: Viewer) -> Cover {
   claim if result.contract is not none { viewer.role is not :proofreader | :typesetter }
 
-  stored = state.books.get(viewer.book()) else panic("a viewer's book exists")
-  Book { title, contract } = stored.read(viewer.reader) else panic("a book owns its own row")
+  Book { title, contract } =
+    opened(state.books.get(viewer.book()), viewer.reader) else panic("a viewer's book exists")
   Cover { title, contract: if may(:see_money, viewer.role) { contract } else { none } }
 }
 
@@ -84,15 +84,13 @@ pub fn check_not_closed(state: State, viewer: Viewer) {
 pub fn sees_every_book(caller: SignedIn<Text>) -> Bool { caller.role >= publisher_rank }
 
 pub fn proof(state: State, viewer: Viewer, round: Int) -> Proof {
-  stored = error.found(state.proofs.get((viewer.book(), round)))
-  stored.read(viewer.reader) else panic("a book owns its proofs")
+  error.found(opened(state.proofs.get((viewer.book(), round)), viewer.reader))
 }
 
 // Lends a proof's lines to `use`, since they're too many to copy for each request.
 pub fn read_lines<T: Owned>(state: State, viewer: Viewer, round: Int, use: fn([Line]) -> T) -> T {
   error.found(state.texts.read((viewer.book(), round), stored => {
-    text = stored.read(viewer.reader) else panic("a book owns its proofs")
-    use(text.lines)
+    use(contents(stored, viewer.reader).lines)
   }))
 }
 
@@ -100,8 +98,7 @@ pub fn mark(state: State, viewer: Viewer, round: Int, id: Str) -> Mark {
   claim if succeeds { viewer.role is not :typesetter }
 
   viewer.permit(:see_marks)
-  stored = error.found(state.marks.get((viewer.book(), round, id)))
-  stored.read(viewer.reader) else panic("a book owns its marks")
+  error.found(opened(state.marks.get((viewer.book(), round, id)), viewer.reader))
 }
 
 pub fn own_mark(state: State, viewer: Viewer, round: Int, id: Str) -> Mark {
@@ -162,8 +159,7 @@ pub fn invoice(state: State, viewer: Viewer, number: Int) -> Invoice {
   claim if succeeds { viewer.role is not :proofreader | :typesetter }
 
   viewer.permit(:see_money)
-  stored = error.found(state.invoices.get((viewer.book(), number)))
-  stored.read(viewer.reader) else panic("a book owns its invoices")
+  error.found(opened(state.invoices.get((viewer.book(), number)), viewer.reader))
 }
 
 // The sum of the book's invoices, which a rule keeps equal to the last one's total.
@@ -171,15 +167,14 @@ pub fn invoiced(state: State, viewer: Viewer) -> Money {
   last = invoice_count(state, viewer)
   if last == 0 { return 0 }
   stored = state.invoices.get((viewer.book(), last)) else panic("invoices' numbers have no gaps")
-  stored.read(viewer.reader)?.total else panic("a book owns its invoices")
+  contents(stored, viewer.reader).total
 }
 
 // A round whose lines this invoice changed, as the invoice found it.
 pub fn snapshot(state: State, viewer: Viewer, round: Int, number: Int) -> Snapshot {
   viewer.permit(:see_money)
-  stored = state.snapshots.get((viewer.book(), round, number))
+  opened(state.snapshots.get((viewer.book(), round, number)), viewer.reader)
     else panic("an invoice has a snapshot of each round that it changed")
-  stored.read(viewer.reader) else panic("a book owns its snapshots")
 }
 
 // The round's lines that counted as altered on the invoice before this one.
@@ -188,5 +183,5 @@ pub fn lines_invoiced_before(state: State, viewer: Viewer, round: Int, number: I
   book = viewer.book()
   earlier = state.snapshots.all().under((book, round)).before((book, round, number))
   [stored] = earlier.reversed().limit(1).values() else return LineSet {}
-  stored.read(viewer.reader)?.altered else panic("a book owns its snapshots")
+  contents(stored, viewer.reader).altered
 }

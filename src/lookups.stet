@@ -1,9 +1,15 @@
 // What the routes and the rules look up in the stored data.
 part of state
 
-fn opened<T: Copy + Owned>(row: Private<T>?, reader: Reader) -> T? {
+// Borrows what's in a row that was found under the id of the reader's book.
+pub fn contents<T>(row: Private<T>, reader: Reader) -> read T {
+  row.read(reader) else panic("a book owns the rows under its id")
+}
+
+// A copy of the same, for a row that may not be there.
+pub fn opened<T: Copy + Owned>(row: Private<T>?, reader: Reader) -> T? {
   stored = try row
-  stored.read(reader) else panic("a book owns the rows under its id")
+  contents(stored, reader)
 }
 
 pub fn State.token_holder(self, hash: Str) -> Text? { @people.find(it => it.token, hash)?.0 }
@@ -101,8 +107,7 @@ pub fn State.disturbed_marks(self, reader: Reader, round: Int, lines: [Line]) ->
   }
 
   changed = @texts.read((reader.owner, round), row => {
-    text = row.read(reader) else panic("a book owns its proofs")
-    ranges.changed_lines(text.lines, lines)
+    ranges.changed_lines(contents(row, reader).lines, lines)
   })
 
   marks_touching(@marks, reader, round, changed else panic("a proof has a text"))

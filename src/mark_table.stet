@@ -68,7 +68,7 @@ fn gather(table: MarkTable, reader: Reader, round: Int) -> List<Mark> {
       }
     }
 
-    marks.push(row.read(stored => copy (stored.read(reader) else panic("a book owns its marks"))))
+    marks.push(row.read(stored => copy contents(stored, reader)))
     spec ids = ids + [row.key().2]
   }
 
@@ -90,7 +90,7 @@ fn marks_touching(table: MarkTable, reader: Reader, round: Int, lines: [Int]) ->
       found.get(id) == if is_to_come { none } else { touching_at(table, reader, round, id, lines) }
     }
 
-    mark = row.read(stored => copy (stored.read(reader) else panic("a book owns its marks")))
+    mark = row.read(stored => copy contents(stored, reader))
     if mark.range().touches_any(lines) { found[row.key().2] = mark }
   }
 

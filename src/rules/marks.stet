@@ -113,8 +113,7 @@ fn removal_rules(before: State, after: State, edit tx: Tx) {
     if not is_replaced(before, after, book, round) { return true }
     reader = private_rows.read_as(book)
     disturbed = texts.read((book, round), row => {
-      text = row.read(reader) else panic("a book owns its proofs")
-      before.disturbed_marks(reader, round, text.lines)
+      before.disturbed_marks(reader, round, contents(row, reader).lines)
     }) else return false
 
     marks.all_changes(before.marks, (key, _, new_row) => {
