@@ -21,6 +21,7 @@ import ./people
 import ./privacy
 import ./proofs
 import ./releases
+import ./replacing
 import ./rulings
 import ./state { database, publisher_rank }
 
@@ -35,6 +36,7 @@ fn add_routes(edit router: http.Router<Text>) {
   people.add_routes(edit router)
   books.add_routes(edit router)
   proofs.add_routes(edit router)
+  replacing.add_routes(edit router)
   marks.add_routes(edit router)
   rulings.add_routes(edit router)
   releases.add_routes(edit router)
