@@ -41,6 +41,18 @@ pub spec fn are_all_of(marks: [Mark], table: MarkTable, reader: Reader, round: I
   misses_none and has_no_others and has_none_twice
 }
 
+type MarkRows = store.Iter<(Text, Int, Text), Private<Mark>>
+type MarkRow = store.IterRow<(Text, Int, Text), Private<Mark>>
+
+// One proof's rows, in the order of their ids.
+inline fn rows_of(table: MarkTable, reader: Reader, round: Int) -> MarkRows {
+  table.all().under((reader.owner, round))
+}
+
+inline fn mark_in(row: MarkRow, reader: Reader) -> Mark {
+  row.read(stored => copy contents(stored, reader))
+}
+
 // This is given just the table, so that a proof knows that no change to another one affects it.
 fn gather(table: MarkTable, reader: Reader, round: Int) -> List<Mark> {
   claim are_all_of(result, table, reader, round)
@@ -48,7 +60,7 @@ fn gather(table: MarkTable, reader: Reader, round: Int) -> List<Mark> {
 
   var marks = List<Mark>()
   spec var ids = List<Text>()
-  for row in table.all().under((reader.owner, round)) {
+  for row in rows_of(table, reader, round) {
     invariant ids.size == marks.size
     invariant every i in 0..ids.size { mark_at(table, reader, round, ids[i]) == marks[i] }
     invariant every i in 0..ids.size { not _rest.rows_left().has((reader.owner, round, ids[i])) }
@@ -68,14 +80,15 @@ fn gather(table: MarkTable, reader: Reader, round: Int) -> List<Mark> {
       }
     }
 
-    marks.push(row.read(stored => copy contents(stored, reader)))
+    marks.push(mark_in(row, reader))
     spec ids = ids + [row.key().2]
   }
 
   marks
 }
 
-// The proof's marks that touch any of these lines, by id.
+// The proof's marks that touch any of these lines, by id. This can't filter what `gather` finds,
+// since it needs their rows' keys, and reading every key there would slow each ruling by a third.
 fn marks_touching(table: MarkTable, reader: Reader, round: Int, lines: [Int]) -> Map<Text, Mark> {
   proved require lines.is_sorted()
 
@@ -84,13 +97,13 @@ fn marks_touching(table: MarkTable, reader: Reader, round: Int, lines: [Int]) ->
   }
 
   var found = Map<Text, Mark>()
-  for row in table.all().under((reader.owner, round)) {
+  for row in rows_of(table, reader, round) {
     invariant every id: Text {
       is_to_come = _rest.rows_left().has((reader.owner, round, id))
       found.get(id) == if is_to_come { none } else { touching_at(table, reader, round, id, lines) }
     }
 
-    mark = row.read(stored => copy contents(stored, reader))
+    mark = mark_in(row, reader)
     if mark.range().touches_any(lines) { found[row.key().2] = mark }
   }
 

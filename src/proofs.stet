@@ -1,11 +1,12 @@
 // Uploading and reading each round of a book's proofs, as numbered lines.
 import error
+import format { Flat }
 import json { Json }
 import server/http { Created, Reply, Request, Response, SignedIn }
 import server/private_rows { Private }
 import server/verbs { Verbs }
 import ./access { Action }
-import ./paging { WantedByNumber }
+import ./paging { NumberedPage, WantedByNumber }
 import ./state { database, Lines, Proof, ProofText, Release, State }
 
 pub fn add_routes(edit router: http.Router<Text>) {
@@ -93,8 +94,7 @@ pub fn all_proofs(state: State, caller: SignedIn<Text>, book: Str) -> ProofsView
 }
 
 pub data LineView is Json { line: Int, text: Text }
-pub data LinesView { version: Int, items: List<LineView>, next: Int? }
-pub LinesView is Json { writes_null = true }
+pub data LinesView is Json { version: Int, page: Flat<NumberedPage<LineView>> }
 
 fn list_lines(
   caller: SignedIn<Text>,
@@ -118,9 +118,5 @@ pub fn page_of_lines(
     paging.by_number(lines.size, wanted, line => LineView { line, text: lines[line - 1] })
   })
 
-  LinesView {
-    version: access.proof(state, viewer, round).version,
-    items: page.items,
-    next: page.next,
-  }
+  LinesView { version: access.proof(state, viewer, round).version, page: Flat(page) }
 }
