@@ -96,13 +96,13 @@ fn State.is_orphaned(self, book: Str, mark: Mark) -> Bool {
     and @seats.get((book, mark.proposal.maker)) != :author
 }
 
-// The marks that touch a line which `lines` would change or drop, if it replaced the proof's text.
-// They're by id.
+// The marks that `lines` would disturb if it replaced the proof's text, by id.
 pub fn State.disturbed_marks(self, reader: Reader, round: Int, lines: [Line]) -> Map<Text, Mark> {
   claim if @texts.row((reader.owner, round))?.read(reader) is some(was) {
     every id: Text {
       mark = mark_at(@marks, reader, round, id)
-      result.get(id) == if mark?.range().survives(was.lines, lines) == false { mark } else { none }
+      result.get(id)
+        == if mark?.range().is_disturbed(was.lines, lines) == true { mark } else { none }
     }
   }
 

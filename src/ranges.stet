@@ -1,4 +1,6 @@
 // How a stretch of a proof's text is addressed, and when two stretches overlap.
+part text_changes
+
 import json { Json }
 
 pub type LineNumber = Size where it >= 1
@@ -71,6 +73,16 @@ pub fn Range.last_line(self) -> Int {
   if @to.offset == 0 and @to.line > @from.line { @to.line - 1 } else { @to.line }
 }
 
+// This doesn't go through the range's lines, since thousands of ranges may each cover the whole
+// proof.
+pub fn Range.touches_any(self, lines: [Int]) -> Bool {
+  proved require lines.is_sorted()
+
+  claim result == any line in lines { @touches(line) }
+
+  lines.get(lines.partition_point(line => line < @from.line)) is some(next) and next <= @last_line()
+}
+
 // Whether a character of the proof follows `at`, counting each line's break.
 spec fn has_character(lines: [Text], at: Position) -> Bool {
   at.line <= lines.size and at.offset <= lines[at.line - 1].char_count()
@@ -112,59 +124,4 @@ pub fn Range.excerpt(self, lines: [Text], limit: Size) -> Text {
   }
 
   excerpt
-}
-
-// The character that follows `at`, counting each line's break.
-spec fn character_at(lines: [Text], at: Position) -> Char? {
-  chars = (try lines.get(at.line - 1)).chars.remaining()
-  if at.offset == chars.size { '\n' } else { chars.get(at.offset) }
-}
-
-spec fn differ_at(was: [Text], now: [Text], at: Position) -> Bool {
-  character_at(was, at) != character_at(now, at)
-}
-
-// Whether each line that it touches keeps its number and its whole text.
-pub spec fn Range.survives(self, was: [Text], now: [Text]) -> Bool {
-  every line: Int {
-    if @touches(line) { now.get(line - 1) == was.get(line - 1) }
-  }
-}
-
-// The harm, without the rule: a range that survives still fits, and has the same characters. So do
-// the rest of the lines that it starts and ends in, so it can't be in the middle of other words.
-pub proof fn survivors_stay_in_their_words(range: Range, was: [Text], now: [Text], at: Position) {
-  require range.fits(was), range.survives(was, now)
-
-  claim range.fits(now)
-  claim if range.covers(at) or at.line == range.from.line or at.line == range.last_line() {
-    not differ_at(was, now, at)
-  }
-
-  prove range.touches(range.from.line) and range.touches(range.last_line())
-}
-
-// The numbers of the lines that `now` changes, drops or adds, in order.
-pub fn changed_lines(was: [Text], now: [Text]) -> List<Int> {
-  claim result.is_sorted()
-  claim every line: Int { result.has(line) == (now.get(line - 1) != was.get(line - 1)) }
-
-  var changed = List<Int>()
-  for i in 0..max(was.size, now.size) {
-    invariant changed.is_sorted() and every line in changed { line <= i }
-
-    if now.get(i) != was.get(i) { changed.push(i + 1) }
-  }
-
-  changed
-}
-
-// This doesn't go through the range's lines, since thousands of ranges may each cover the whole
-// proof.
-pub fn Range.touches_any(self, lines: [Int]) -> Bool {
-  proved require lines.is_sorted()
-
-  claim result == any line in lines { @touches(line) }
-
-  lines.get(lines.partition_point(line => line < @from.line)) is some(next) and next <= @last_line()
 }

@@ -1,4 +1,5 @@
-// An editor replaces the text of a proof that hasn't been released.
+// An editor replaces the text of a proof that hasn't been released. Marks don't move, so a text is
+// refused if it would disturb one that stands. text_changes.stet says what disturbs a mark.
 import error
 import server/http { Request, Response, SignedIn }
 import server/private_rows { Private }
@@ -52,24 +53,24 @@ fn replace_text(edit state: State, viewer: Viewer, round: Int, lines: Lines, now
       or (succeeds and (at.0, at.1) == key and state.marks.row(at) is none)
   }
 
-  // It removes just the marks that touch a line which it changes or drops, and they're rejected.
+  // It removes just the marks that it disturbs, and they're rejected.
   claim if succeeds and (old state).texts.row(key)?.read(reader) is some(text) {
     every id: Text {
       if mark_at((old state).marks, reader, round, id) is some(mark) {
         is_kept = state.marks.row((key.0, round, id)) is not none
-        is_kept == mark.range().survives(text.lines, lines) and (is_kept or not mark.stands())
+        is_kept != mark.range().is_disturbed(text.lines, lines) and (is_kept or not mark.stands())
       }
     }
   }
 
-  // Nothing stops an editor but a pending or approved mark on a line that would change. So they can
+  // Nothing stops an editor but a pending or approved mark that would be disturbed. So they can
   // always clear the way, by rejecting marks.
   claim if viewer.role_in_book() is :editor
       and (old state).proofs.row(key)?.read(reader)?.is_released() == false
       and (old state).texts.row(key)?.read(reader) is some(text) {
     succeeds == every id: Text {
       if mark_at((old state).marks, reader, round, id) is some(mark) and mark.stands() {
-        mark.range().survives(text.lines, lines)
+        not mark.range().is_disturbed(text.lines, lines)
       }
     }
   }
@@ -77,8 +78,8 @@ fn replace_text(edit state: State, viewer: Viewer, round: Int, lines: Lines, now
   viewer.permit(:replace)
   was = access.open_proof(state, viewer, round)
   disturbed = access.disturbed_marks(state, viewer, round, lines)
-  holding = disturbed.values().filter(mark => mark.stands()).map(mark => mark.range().from)
-  if holding.min_by(from => (from.line, from.offset)) is some(first) {
+  starts = disturbed.values().filter(mark => mark.stands()).map(mark => mark.range().from)
+  if starts.min_by(from => (from.line, from.offset)) is some(first) {
     fail error.conflict(
       "a line that the mark at {first.line}:{first.offset} touches would change",
       code: "marked",

@@ -92,7 +92,7 @@ fn replacement_rules(before: State, after: State, edit tx: Tx) {
   kept_versioned = tx.keeps_rule("each new text is its proof's next version", versioned)
   proved require kept_versioned
 
-  same_marked_text = texts.all_changes(before.texts, ((book, round), old_row, new_row) => {
+  none_disturbed = texts.all_changes(before.texts, ((book, round), old_row, new_row) => {
     reader = private_rows.read_as(book)
     text = new_row?.read(reader) else return true
     old_row is none
@@ -100,9 +100,8 @@ fn replacement_rules(before: State, after: State, edit tx: Tx) {
         .all((id, _) => not marks.has((book, round, id)))
   })
 
-  kept_same_marked_text =
-    tx.keeps_rule("the lines that a mark touches never change", same_marked_text)
-  proved require kept_same_marked_text
+  kept_none_disturbed = tx.keeps_rule("the lines that a mark touches never change", none_disturbed)
+  proved require kept_none_disturbed
 }
 
 // It's 0 until the proof is uploaded.
