@@ -5,11 +5,11 @@ import error
 import server/http { SignedIn }
 import server/private_rows { Reader }
 import server/saved_state { Tx }
-import ./billing { Contract, Money }
-import ./ledger { Invoice, Snapshot }
+import ./contracts { Contract, Money }
 import ./line_sets { LineSet }
 import ./markup { Mark, Markup }
 import ./state { Book, contents, Line, opened, Proof, publisher_rank, Role, State }
+import ./stored_invoices { Invoice, Snapshot }
 
 pub type Action = see_money | see_marks | upload | replace | mark | alter | rule | invoice
 

@@ -1,11 +1,11 @@
-// What a book's author owes so far.
+// The bill, which is what a book's author owes so far. Unlike an invoice, it's never stored.
 import json { Json }
 import server/http { Request, SignedIn }
 import server/private_rows
 import server/verbs { Verbs }
 import ./access { Viewer }
-import ./accounts
-import ./billing { Charge, Contract, Money }
+import ./contracts { Charge, Contract, Money }
+import ./invoice_totals
 import ./line_sets { LineSet }
 import ./state { database, State }
 
@@ -61,13 +61,13 @@ pub fn bill(state: State, caller: SignedIn<Text>, book: Str) -> BillView {
       and result.amount.units == result.charged_lines * result.contract.price_per_line.units
   }
 
-  // accounts.stet proves that the last invoice's total is the sum of all of their amounts.
+  // invoice_totals.stet proves that the last invoice's total is the sum of all of their amounts.
   claim if succeeds {
     last = state.invoices.count_under(book)
     if last == 0 {
       result.invoiced == 0
     } else {
-      accounts.invoice_at(state, book, last)?.total == result.invoiced
+      invoice_totals.invoice_at(state, book, last)?.total == result.invoiced
     }
   }
 
@@ -101,14 +101,14 @@ fn count_round(state: State, viewer: Viewer, round: Int) -> RoundCount {
   }
 
   markup = access.markup(state, viewer, round)
-  lines = billing.altered_lines(markup)
+  lines = contracts.altered_lines(markup)
   proof counts_truly(state, viewer.book(), round, lines)
 
   // A released proof has no pending marks, so its lines needn't be found twice.
   estimated = if markup.is_released {
     lines.count()
   } else {
-    billing.estimated_lines(markup).count()
+    contracts.estimated_lines(markup).count()
   }
 
   RoundCount { view: RoundView { round, altered_lines: lines.count() }, estimated_lines: estimated }

@@ -5,7 +5,7 @@ import server/http { Created, Reply, Request, Response, SignedIn, Staff }
 import server/private_rows { Private }
 import server/verbs { Verbs }
 import ./access
-import ./billing { Contract }
+import ./contracts { Contract }
 import ./paging { Page, Wanted }
 import ./state { Book, database, Name, publisher_rank, Role, SeatRole, State }
 

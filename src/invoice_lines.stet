@@ -3,10 +3,10 @@ import json { Json }
 import server/http { Request, SignedIn }
 import server/verbs { Verbs }
 import ./access { Viewer }
-import ./ledger { InvoicedRound }
 import ./markup { Mark }
 import ./paging { NumberedPage, WantedByNumber }
 import ./state { database, State }
+import ./stored_invoices { InvoicedRound }
 
 pub fn add_routes(edit router: http.Router<Text>) {
   router.read("GET /books/:book/invoices/:number/lines", list)

@@ -5,12 +5,12 @@ import server/http { Created, Reply, Request, Response, SignedIn }
 import server/private_rows { Private }
 import server/verbs { Verbs }
 import ./access { Viewer }
-import ./accounts
-import ./billing { Money }
-import ./ledger { Invoice, InvoicedRound }
+import ./contracts { Money }
+import ./invoice_counts { read_ahead, count_book }
+import ./invoice_totals
 import ./paging { NumberedPage, WantedByNumber }
 import ./state { database, State }
-import ./surveys { read_ahead, survey_book }
+import ./stored_invoices { Invoice, InvoicedRound }
 
 pub fn add_routes(edit router: http.Router<Text>) {
   // Issuing reads every mark in the book.
@@ -66,16 +66,16 @@ fn issue(caller: SignedIn<Text>, request: Request, book: Str, new: NewInvoice) -
     }
 
     number = state.invoices.count_under(book) + 1
-    surveys = survey_book(state, viewer, number, ahead)
-    if not new.final and surveys.all(it => it.counts.changed() == 0) {
+    counted = count_book(state, viewer, number, ahead)
+    if not new.final and counted.all(it => it.counts.changed() == 0) {
       fail error.conflict("no line has been added or removed", code: "nothing_to_invoice")
     }
 
-    invoice = priced(state, viewer, surveys.map(it => it.counts), tx.now, new.final)
+    invoice = priced(state, viewer, counted.map(it => it.counts), tx.now, new.final)
     state.invoices.insert((book, number), Private(book, invoice))
-    for survey in surveys {
-      if survey.counts.changed() > 0 {
-        state.snapshots.insert((book, survey.counts.round, number), Private(book, survey.snapshot))
+    for it in counted {
+      if it.counts.changed() > 0 {
+        state.snapshots.insert((book, it.counts.round, number), Private(book, it.snapshot))
       }
     }
 
@@ -91,8 +91,8 @@ fn priced(
   issued_at: Moment,
   is_final: Bool,
 ) -> Invoice {
-  claim if succeeds and accounts.are_released_rounds(rounds, state, viewer.book()) {
-    accounts.has_true_total(result, state, viewer.book())
+  claim if succeeds and invoice_totals.are_released_rounds(rounds, state, viewer.book()) {
+    invoice_totals.has_true_total(result, state, viewer.book())
   }
 
   charge = access.contract(state, viewer).charge(rounds.map(it => it.altered))

@@ -4,9 +4,9 @@ import error
 import json { Json }
 import server/http { SignedIn }
 import server/private_rows { Private }
-import ./billing { Contract }
 import ./bills
 import ./books
+import ./contracts { Contract }
 import ./invoice_lines
 import ./invoices
 import ./marks

@@ -6,11 +6,11 @@ import json { Json }
 import server/private_rows { Private, Reader }
 import server/saved_state { Tx }
 import server/store
-import ./accounts
-import ./billing { Contract }
-import ./ledger { Invoice, Snapshot }
+import ./contracts { Contract }
+import ./invoice_totals
 import ./markup { Mark, Markup }
 import ./ranges { Range }
+import ./stored_invoices { Invoice, Snapshot }
 
 // The role that sign-in gives the publisher. Everyone else has 0.
 pub const publisher_rank = 1
@@ -132,8 +132,8 @@ pub State is saved_state.Stored {
     if not tx.skips_proof {
       prove if before.is_sound() { after.is_sound() } by { change_keeps_sound(before, after) }
       proved require if before.is_sound() { after.is_sound() }
-      proved require if accounts.are_chained(before) { accounts.are_chained(after) }
-      proved require accounts.issues_true_totals(before, after)
+      proved require if invoice_totals.are_chained(before) { invoice_totals.are_chained(after) }
+      proved require invoice_totals.issues_true_totals(before, after)
     }
   }
 }

@@ -1,9 +1,9 @@
 // These tests break each rule in `State.rules` on purpose. The routes never do, so nothing else
 // would notice if a rule were weakened or removed.
 import ./access
+import ./invoice_counts
 import ./line_sets
 import ./ranges
-import ./surveys
 
 // Returns whether the rules let `user_id` make this edit to `before`.
 fn allows(before: State, user_id: Str, make_edit: fn(edit State)) -> Bool {
@@ -14,7 +14,7 @@ fn allows(before: State, user_id: Str, make_edit: fn(edit State)) -> Bool {
   tx.broken_rule is none
 }
 
-fn book_at(price_per_line: billing.Price) -> Private<Book> {
+fn book_at(price_per_line: contracts.Price) -> Private<Book> {
   Private("moby", Book { title: "Moby", contract: Contract { free_lines: 2, price_per_line } })
 }
 
@@ -466,8 +466,8 @@ test "a round starts only after the one before it is released" {
 fn put_invoice(
   edit state: State,
   number: Int,
-  total: billing.Money,
-  amount: billing.Money,
+  total: contracts.Money,
+  amount: contracts.Money,
   is_final: Bool = false,
 ) {
   invoice = Invoice {
@@ -560,7 +560,7 @@ test "an invoice doesn't rely on what it read before a release or a new revision
   tx = saved_state.fake_tx("publisher", Moment.epoch(), publisher_rank)
   viewer = access.writer_for(now, tx, "moby")
   for earlier in [marked(), released(), copy now] {
-    found = surveys.survey_book(now, viewer, 1, surveys.read_ahead(earlier, viewer))
+    found = invoice_counts.count_book(now, viewer, 1, invoice_counts.read_ahead(earlier, viewer))
     expect found.map(it => it.counts.altered) == [1]
   }
 }

@@ -1,13 +1,13 @@
-// What an invoice finds in each of a book's released rounds.
+// Counts the lines in each of a book's released rounds, for a new invoice.
 //
 // A large book's marks take longer to read than a change may. So they're read beforehand, and the
 // change reads again only the rounds that have since been released or had a mark reclassified.
 import server/private_rows
 import ./access { Viewer }
-import ./accounts
 import ./bills
-import ./ledger { InvoicedRound, Snapshot }
+import ./invoice_totals
 import ./state { State }
+import ./stored_invoices { InvoicedRound, Snapshot }
 
 // A released round, as it was at one of its revisions.
 pub data Reading { round: Int, revision: Int, snapshot: Snapshot }
@@ -26,7 +26,7 @@ spec fn are_current(readings: [Reading], state: State, book: Str) -> Bool {
   }
 }
 
-pub data Survey { counts: InvoicedRound, snapshot: Snapshot }
+pub data CountedRound { counts: InvoicedRound, snapshot: Snapshot }
 
 fn released_rounds(state: State, viewer: Viewer) -> List<Int> {
   spec reader = private_rows.read_as(viewer.book())
@@ -65,9 +65,14 @@ pub fn read_ahead(state: State, viewer: Viewer) -> List<Reading> {
 }
 
 // `number` is the new invoice's, and `ahead` may have been read from an earlier state.
-pub fn survey_book(state: State, viewer: Viewer, number: Int, ahead: [Reading]) -> List<Survey> {
+pub fn count_book(
+  state: State,
+  viewer: Viewer,
+  number: Int,
+  ahead: [Reading],
+) -> List<CountedRound> {
   claim if succeeds {
-    accounts.are_released_rounds(result.map(it => it.counts), state, viewer.book())
+    invoice_totals.are_released_rounds(result.map(it => it.counts), state, viewer.book())
   }
 
   // Each round is counted just as the bill counts it.
@@ -77,10 +82,16 @@ pub fn survey_book(state: State, viewer: Viewer, number: Int, ahead: [Reading]) 
     }
   }
 
-  released_rounds(state, viewer).map(round => survey_round(state, viewer, round, number, ahead))
+  released_rounds(state, viewer).map(round => count_changes(state, viewer, round, number, ahead))
 }
 
-fn survey_round(state: State, viewer: Viewer, round: Int, number: Int, ahead: [Reading]) -> Survey {
+fn count_changes(
+  state: State,
+  viewer: Viewer,
+  round: Int,
+  number: Int,
+  ahead: [Reading],
+) -> CountedRound {
   claim if succeeds { result.counts.round == round }
   claim if succeeds and are_current(ahead, state, viewer.book()) {
     bills.is_true_count(state, viewer.book(), round, result.counts.altered)
@@ -98,5 +109,5 @@ fn survey_round(state: State, viewer: Viewer, round: Int, number: Int, ahead: [R
     removed: was.without(now).count(),
   }
 
-  Survey { counts, snapshot: reading.snapshot }
+  CountedRound { counts, snapshot: reading.snapshot }
 }

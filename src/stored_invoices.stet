@@ -1,5 +1,5 @@
 // What's kept of a book's invoices.
-import ./billing { Money }
+import ./contracts { Money }
 import ./line_sets { LineSet }
 import ./markup { Mark, Markup }
 
@@ -29,8 +29,8 @@ pub fn Snapshot.of(markup: Markup) -> Snapshot {
   require markup.is_released
 
   Snapshot {
-    altered: billing.altered_lines(markup),
-    was_billed: markup.marks.map(mark => billing.is_billed(mark, markup.is_released)),
+    altered: contracts.altered_lines(markup),
+    was_billed: markup.marks.map(mark => contracts.is_billed(mark, markup.is_released)),
   }
 }
 

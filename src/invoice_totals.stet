@@ -1,8 +1,8 @@
 // The rules judge one invoice at a time. This proves what they add up to: whenever one is issued,
 // the book's invoices together come to what its released rounds cost.
 import server/private_rows
-import ./ledger { Invoice, InvoicedRound }
 import ./state { State }
+import ./stored_invoices { Invoice, InvoicedRound }
 
 pub spec fn invoice_at(state: State, book: Str, number: Int) -> Invoice? {
   state.invoices.row((book, number))?.read(private_rows.read_as(book))
@@ -18,7 +18,7 @@ pub spec fn are_released_rounds(rounds: [InvoicedRound], state: State, book: Str
 }
 
 // Whether its total is the contract's price for each of those rounds' lines beyond the one
-// allowance. surveys.stet proves each round's count of them.
+// allowance. invoice_counts.stet proves each round's count of them.
 pub spec fn has_true_total(invoice: Invoice, state: State, book: Str) -> Bool {
   opaque
 
