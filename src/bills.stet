@@ -4,9 +4,9 @@ import server/http { Request, SignedIn }
 import server/private_rows
 import server/verbs { Verbs }
 import ./access { Viewer }
+import ./alterations { is_true_count }
 import ./contracts { Charge, Contract, Money }
 import ./invoice_totals
-import ./line_sets { LineSet }
 import ./state { database, State }
 
 pub fn add_routes(edit router: http.Router<Text>) { router.read("GET /books/:book/bill", show) }
@@ -101,38 +101,15 @@ fn count_round(state: State, viewer: Viewer, round: Int) -> RoundCount {
   }
 
   markup = access.markup(state, viewer, round)
-  lines = contracts.altered_lines(markup)
-  proof counts_truly(state, viewer.book(), round, lines)
+  lines = alterations.altered_lines(markup)
+  proof alterations.counts_truly(state, viewer.book(), round, lines)
 
   // A released proof has no pending marks, so its lines needn't be found twice.
   estimated = if markup.is_released {
     lines.count()
   } else {
-    contracts.estimated_lines(markup).count()
+    alterations.estimated_lines(markup).count()
   }
 
   RoundCount { view: RoundView { round, altered_lines: lines.count() }, estimated_lines: estimated }
-}
-
-// Whether a stored alteration that's been approved touches the line.
-pub spec fn is_altered(state: State, book: Str, round: Int, line: Int) -> Bool {
-  any id: Text {
-    state.approved_at(private_rows.read_as(book), round, id) is some(mark)
-      and mark.kind is :alteration
-      and mark.range().touches(line)
-  }
-}
-
-// It counts a set, so a line counts once however many alterations touch it.
-pub spec fn is_true_count(state: State, book: Str, round: Int, count: Int) -> Bool {
-  any lines: LineSet {
-    lines.flags.count_of(true) == count
-      and every line: Int { lines.has(line) == is_altered(state, book, round, line) }
-  }
-}
-
-proof fn counts_truly(state: State, book: Str, round: Int, lines: LineSet) {
-  claim if every line: Int { lines.has(line) == is_altered(state, book, round, line) } {
-    is_true_count(state, book, round, lines.flags.count_of(true))
-  }
 }

@@ -4,7 +4,7 @@
 // change reads again only the rounds that have since been released or had a mark reclassified.
 import server/private_rows
 import ./access { Viewer }
-import ./bills
+import ./alterations
 import ./invoice_totals
 import ./state { State }
 import ./stored_invoices { InvoicedRound, Snapshot }
@@ -14,7 +14,7 @@ pub data Reading { round: Int, revision: Int, snapshot: Snapshot }
 
 spec fn is_true(snapshot: Snapshot, state: State, book: Str, round: Int) -> Bool {
   every line: Int {
-    snapshot.altered.has(line) == bills.is_altered(state, book, round, line)
+    snapshot.altered.has(line) == alterations.is_altered(state, book, round, line)
   }
 }
 
@@ -78,7 +78,7 @@ pub fn count_book(
   // Each round is counted just as the bill counts it.
   claim if succeeds and are_current(ahead, state, viewer.book()) {
     every it in result {
-      bills.is_true_count(state, viewer.book(), it.counts.round, it.counts.altered)
+      alterations.is_true_count(state, viewer.book(), it.counts.round, it.counts.altered)
     }
   }
 
@@ -94,7 +94,7 @@ fn count_changes(
 ) -> CountedRound {
   claim if succeeds { result.counts.round == round }
   claim if succeeds and are_current(ahead, state, viewer.book()) {
-    bills.is_true_count(state, viewer.book(), round, result.counts.altered)
+    alterations.is_true_count(state, viewer.book(), round, result.counts.altered)
   }
 
   revision = state.revision(viewer.book(), round)

@@ -1,4 +1,5 @@
 // What's kept of a book's invoices.
+import ./alterations
 import ./contracts { Money }
 import ./line_sets { LineSet }
 import ./markup { Mark, Markup }
@@ -29,8 +30,8 @@ pub fn Snapshot.of(markup: Markup) -> Snapshot {
   require markup.is_released
 
   Snapshot {
-    altered: contracts.altered_lines(markup),
-    was_billed: markup.marks.map(mark => contracts.is_billed(mark, markup.is_released)),
+    altered: alterations.altered_lines(markup),
+    was_billed: markup.marks.map(mark => alterations.is_billed(mark, markup.is_released)),
   }
 }
 
