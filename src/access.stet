@@ -139,6 +139,8 @@ pub fn open_proof(state: State, viewer: Viewer, round: Int) -> Proof {
     fail error.conflict("this proof has been released", code: "released")
   }
 
+  // The rules keep this from happening. But their proofs start from any stored rows at all, so
+  // without this test they couldn't show that a closed book's proofs and marks never change.
   if state.is_closed(viewer.book()) { panic("a closed book has no open proof") }
   found
 }

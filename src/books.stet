@@ -7,7 +7,7 @@ import server/verbs { Verbs }
 import ./access
 import ./contracts { Contract }
 import ./paging { Page, Wanted }
-import ./state { Book, database, Name, publisher_rank, Role, SeatRole, State }
+import ./state { Book, database, Name, Role, SeatRole, State }
 
 pub fn add_routes(edit router: http.Router<Text>) {
   router.write("POST /books", open)
@@ -133,6 +133,9 @@ fn give_seat(
 ) -> Response {
   database.write(request, caller, (state, tx) => {
     if not state.books.has(book) or not state.people.has(person) { fail error.not_found() }
+
+    // A write that's repeated under its key gets the stored reply, with no new test of the sender's
+    // role. That reply could show them what their new role may not see.
     if state.seats.get((book, person)) is some(role) and role != new.role {
       tx.withhold_stored_responses(person)
     }
@@ -146,7 +149,7 @@ fn take_seat_away(caller: Staff<Text>, request: Request, book: Str, person: Str)
   database.write(request, caller, (state, tx) => {
     if not state.seats.has((book, person)) { fail error.not_found() }
     state.seats.remove((book, person))
-    tx.withhold_stored_responses(person)
+    tx.withhold_stored_responses(person)  // or repeating a write would still show them the book
     http.empty(204)
   })
 }

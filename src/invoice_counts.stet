@@ -9,7 +9,7 @@ import ./invoice_totals
 import ./state { State }
 import ./stored_invoices { InvoicedRound, Snapshot }
 
-// A released round, as it was at one of its revisions.
+// A released round, as it was at one of its revisions. Only reclassifying a mark makes a new one.
 pub data Reading { round: Int, revision: Int, snapshot: Snapshot }
 
 spec fn is_true(snapshot: Snapshot, state: State, book: Str, round: Int) -> Bool {

@@ -51,7 +51,7 @@ fn fill_page(
     start = max(wanted.from - 1 - passed, 0)
     size = min(counts.changed() - start, wanted.limit - items.size)
     if size > 0 {
-      items.append(changed_lines(state, viewer, counts.round, number, start, size))
+      items.append(lines_in_round(state, viewer, counts.round, number, start, size))
     }
 
     passed += counts.changed()
@@ -62,7 +62,7 @@ fn fill_page(
 }
 
 // `size` of the lines that the invoice changed in one round, after the first `start` of them.
-fn changed_lines(
+fn lines_in_round(
   state: State,
   viewer: Viewer,
   round: Int,

@@ -25,6 +25,7 @@ pub fn State.role_in(self, book: Str, person: Str, rank: Int) -> Role? {
   try @seats.get((book, person))
 }
 
+// How often the round's marks have been reclassified.
 pub fn State.revision(self, book: Str, round: Int) -> Int { @revisions.get((book, round)) else 0 }
 
 pub fn State.is_closed(self, book: Str) -> Bool { @closings.has(book) }

@@ -17,7 +17,8 @@ pub fn of<T: Owned>(take page: store.Page<T>) -> Page<T> {
 
 pub type ItemNumber = Int where it >= 1
 
-// For a list that never changes, whose items are numbered from 1.
+// For a list whose items are numbered from 1. It may change between pages: a book gains invoices,
+// and a proof's lines may be replaced, which is why each page of those has the proof's version.
 pub data WantedByNumber is http.Query { from: ItemNumber = 1, limit: PageSize = 100 }
 
 pub data NumberedPage<T> { items: List<T>, next: Int? }

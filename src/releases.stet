@@ -23,6 +23,9 @@ fn release_proof(caller: SignedIn<Text>, request: Request, book: Str, round: Int
   database.write(request, caller, (state, tx) => {
     viewer = access.writer_for(state, tx, book)
     viewer.permit(:rule)
+
+    // A release adds almost nothing, but with an idempotency key its reply is stored too, and a
+    // full memory would refuse that.
     tx.allow_when_full()
     var proof = access.open_proof(state, viewer, round)
     if not access.markup(state, viewer, round).is_settled() {

@@ -53,7 +53,7 @@ pub data Release { editor: Text, at: Moment }
 pub Release is Json
 
 // A proof's text is a row of its own, since it's large and is seldom written. Each replacement of
-// it raises `version`.
+// it raises `version`, which clients see. That has nothing to do with `State.revisions`.
 pub data Proof { line_count: Size, uploaded_at: Moment, release: Release? = none, version: Int = 1 }
 pub data ProofText { lines: Lines }
 
@@ -74,7 +74,9 @@ pub type State {
   // By book, round and id.
   pub marks: MarkTable = store.Table(),
 
-  // By book and round. It goes up whenever one of the round's marks is reclassified.
+  // By book and round. A round's revision counts how often its marks have been reclassified, so
+  // that an invoice can tell whether what it read is out of date. No client sees it. It isn't the
+  // proof's `version`, which counts its texts.
   pub revisions: store.Table<(Text, Int), Int> = store.Table(),
 
   // By book and number.
