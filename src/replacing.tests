@@ -1,14 +1,27 @@
 import json
 import tasks
 import server/scenarios { kill, start, wait }
+import ./markup { Kind }
 import ./scenes {
-  add_mark, approve, id_of, lines_of, mark_body, mark_version, open_book, publisher, put_lines,
-  refusal, reject, release, span, TestBook, with_server,
+  add_mark, approve, id_of, lines_of, mark_body, open_book, post_alteration, publisher, put_lines,
+  refusal, reject, release, Span, span, TestBook, with_server,
 }
 
 with scenarios
 
-const opening: List<Text> = ["Call me Ishmael. Some", "years ago, never mind", "how long precisely"]
+const heading = "CHAPTER 1. Loomings."
+const call_me = "Call me Ishmael. Some"
+const years_ago = "years ago, never mind"
+const how_long = "how long precisely"
+const opening: List<Text> = [call_me, years_ago, how_long]
+
+// Wherever the first proof or a page of its lines is shown, even an empty page.
+fn expect_version(book: TestBook, version: Int) {
+  expect book.author.get("{book.path}/proofs").int_at("items.0.version") == version
+  for from in [1, 2, 9] {
+    expect book.author.get("{book.path}/proofs/1/lines?from={from}").int_at("version") == version
+  }
+}
 
 test "an editor replaces an open proof's text, as often as they like" {
   with_server(() => {
@@ -31,7 +44,8 @@ test "an editor replaces an open proof's text, as often as they like" {
     kill()
     start([])
     for reader in [book.author, book.typesetter] { expect lines_of(reader, proof) == opening }
-    expect mark_version(book.author, proof, 4, span(2, 17, 3, 3)).text_at("excerpt") == "mind\nhow"
+    expect post_alteration(book.author, proof, 4, span(2, 17, 3, 3)).text_at("excerpt")
+      == "mind\nhow"
   })
 }
 
@@ -50,7 +64,7 @@ test "only the book's editor replaces a proof, within an upload's limits" {
       expect put_lines(book.editor, "{book.path}/proofs/{round}", ["No"]).status() == 404
     }
 
-    for lines in [List<Text>(), ["a".repeat(1_001)], ["a\nb"], List.filled(100_001, opening[0])] {
+    for lines in [List<Text>(), ["a".repeat(1_001)], ["a\nb"], List.filled(100_001, copy call_me)] {
       body = json.object().put("lines", lines).finish()
       reply = book.editor.put("{proof}/lines", body)
       expect reply.status() == 400
@@ -98,24 +112,102 @@ test "a replaced proof's round goes on as usual, and no other round changes" {
   })
 }
 
-test "a replacement can't change the text under a pending or approved mark" {
-  verdict = each("pending", "approved")
+// A proof and its marks, with new texts that would disturb one of them and others that wouldn't.
+data MarkedProof {
+  lines: List<Text>,
+  marks: List<Span>,
+  refused: List<List<Text>>,
+  accepted: List<List<Text>>,
+}
+
+fn marked_proofs() -> List<MarkedProof> {
+  long_line = "a".repeat(300)
+  [
+    // Its lines can't be moved down, or dropped.
+    MarkedProof {
+      lines: opening,
+      marks: [span(2, 17, 3, 3)],
+      refused: [["Loomings", call_me, years_ago, how_long], ["Short"]],
+      accepted: [opening],
+    },
+
+    // The change is past the end of its excerpt.
+    MarkedProof {
+      lines: [long_line, "whale"],
+      marks: [span(1, 0, 3, 0)],
+      refused: [[long_line, "whole"]],
+      accepted: [],
+    },
+
+    // An insertion has no characters of its own, and still can't be moved to other words.
+    MarkedProof {
+      lines: [call_me],
+      marks: [span(1, 15, 1, 15)],
+      refused: [[heading, call_me]],
+      accepted: [[call_me, years_ago]],
+    },
+
+    // Nor can a short mark, though "The Deep Sea" has the same letter in its place.
+    MarkedProof {
+      lines: [call_me, how_long],
+      marks: [span(1, 6, 1, 7), span(2, 4, 2, 4)],
+      refused: [["The Deep Sea", how_long], opening, [call_me]],
+      accepted: [[call_me, how_long, years_ago]],
+    },
+
+    // As on the bill, it has all of line 1, and none of the line whose start it ends at.
+    MarkedProof {
+      lines: opening,
+      marks: [span(1, 17, 3, 0)],
+      refused: [["Call me Ishmael! Some", years_ago, how_long]],
+      accepted: [[call_me, years_ago, "Other"], [call_me, years_ago]],
+    },
+  ]
+}
+
+test "a pending or approved mark keeps the number and the whole text of each line that it touches" {
+  (case, kind, is_approved) = (each(marked_proofs()), each(Kind.all), each(false, true))
+  with_server(() => {
+    book = open_book("moby")
+    proof = book.upload(case.lines)
+    maker = if kind is :fix { book.proofreader } else { book.author }
+    for range in case.marks {
+      mark = add_mark(maker, proof, kind, range)
+      if is_approved { expect approve(book.editor, mark).status() == 200 }
+    }
+
+    marks = book.author.get("{proof}/marks").body
+    for lines in case.refused {
+      expect refusal(put_lines(book.editor, proof, lines)) == "409 marked"
+    }
+
+    expect lines_of(book.author, proof) == case.lines
+    expect_version(book, 1)
+
+    for i, lines in case.accepted {
+      reply = put_lines(book.editor, proof, lines)
+      expect reply.status() == 200 and reply.int_at("version") == 2 + i
+    }
+
+    expect book.author.get("{proof}/marks").body == marks
+  })
+}
+
+test "a refusal says where the mark is, and withdrawing or rejecting that clears the way" {
+  is_approved = each(false, true)
   with_server(() => {
     book = open_book("moby")
     proof = book.upload(opening)
     mark = add_mark(book.author, proof, :alteration, span(2, 17, 3, 3))
-    if verdict == "approved" { _ = approve(book.editor, mark) }
-
-    shifted = put_lines(book.editor, proof, ["Loomings", opening[0], opening[1], opening[2]])
-    expect refusal(shifted) == "409 marked" and shifted.text_at("message").contains(" 2:17 ")
-    expect refusal(put_lines(book.editor, proof, ["Short"])) == "409 marked"
-    expect lines_of(book.author, proof) == opening
+    if is_approved { _ = approve(book.editor, mark) }
+    refused = put_lines(book.editor, proof, ["Loomings", call_me, years_ago, how_long])
+    expect refusal(refused) == "409 marked" and refused.text_at("message").contains(" 2:17 ")
     expect put_lines(book.editor, proof, opening).status() == 200
 
-    if verdict == "pending" {
-      expect book.author.delete(mark).status() == 204
-    } else {
+    if is_approved {
       expect reject(book.editor, mark).status() == 200
+    } else {
+      expect book.author.delete(mark).status() == 204
     }
 
     expect put_lines(book.editor, proof, ["Short"]).status() == 200
@@ -123,19 +215,29 @@ test "a replacement can't change the text under a pending or approved mark" {
   })
 }
 
-test "a mark holds all of its text, and not just its excerpt" {
+test "a mark that outlasts a replacement is collected and invoiced where it was made" {
   with_server(() => {
-    book = open_book("moby")
-    proof = book.upload(["a".repeat(300), "whale"])
-    _ = add_mark(book.proofreader, proof, :fix, span(1, 0, 3, 0))
-    expect refusal(put_lines(book.editor, proof, ["a".repeat(300), "whole"])) == "409 marked"
+    book = open_book("moby", price: "2.50", free_lines: 0)
+    proof = book.upload([call_me])
+    insertion = span(1, 15, 1, 15)
+    _ = approve(book.editor, add_mark(book.author, proof, :alteration, insertion, " Jones"))
+    expect put_lines(book.editor, proof, [call_me, years_ago]).int_at("version") == 2
+
+    expect release(book.editor, proof).status() == 200
+    corrections = book.typesetter.get("{proof}/corrections")
+    expect corrections.int_at("items.size") == 1
+    expect corrections.json_at("items.0.range") == json.encode(insertion)
+    expect book.invoice().json_at("amount") == "2.50"
+    billed = book.author.get("{book.path}/invoices/1/lines")
+    expect billed.int_at("items.size") == 1 and billed.int_at("items.0.line") == 1
+    expect billed.text_at("items.0.text") == call_me
   })
 }
 
 test "the lines around marks can be replaced, even while they overlap" {
   with_server(() => {
     book = open_book("moby")
-    proof = book.upload([opening[0], "Wrong"])
+    proof = book.upload([call_me, "Wrong"])
     _ = approve(book.editor, add_mark(book.author, proof, :alteration, span(1, 0, 1, 4)))
     _ = add_mark(book.proofreader, proof, :fix, span(1, 2, 1, 8))
     about_marks = ["{proof}/marks", "{proof}/overlaps", "{book.path}/bill"]
@@ -148,90 +250,17 @@ test "the lines around marks can be replaced, even while they overlap" {
   })
 }
 
-const heading = "CHAPTER 1. Loomings."
-
-test "a replacement can't move an insertion to other words" {
+test "a proof starts at version 1, and each replacement makes the next" {
   with_server(() => {
-    book = open_book("moby", price: "2.50", free_lines: 0)
-    proof = book.upload([opening[0]])
-    insertion = span(1, 15, 1, 15)
-    _ = approve(book.editor, add_mark(book.author, proof, :alteration, insertion, " Jones"))
-    expect refusal(put_lines(book.editor, proof, [heading, opening[0]])) == "409 marked"
-    expect put_lines(book.editor, proof, [opening[0], opening[1]]).int_at("version") == 2
-
-    expect release(book.editor, proof).status() == 200
-    corrections = book.typesetter.get("{proof}/corrections")
-    expect corrections.int_at("items.size") == 1
-    expect corrections.json_at("items.0.range") == json.encode(insertion)
-    expect book.invoice().json_at("amount") == "2.50"
-    billed = book.author.get("{book.path}/invoices/1/lines")
-    expect billed.int_at("items.size") == 1 and billed.int_at("items.0.line") == 1
-    expect billed.text_at("items.0.text") == opening[0]
-  })
-}
-
-test "a short mark holds its line's number and all of its text" {
-  with_server(() => {
-    book = open_book("moby", price: "2.50", free_lines: 0)
-    proof = book.upload([opening[0], opening[2]])
-    _ = add_mark(book.author, proof, :alteration, span(1, 6, 1, 7))
-    _ = add_mark(book.author, proof, :alteration, span(2, 4, 2, 4), "very ")
-    marks = book.author.get("{proof}/marks").body
-    expect refusal(put_lines(book.editor, proof, ["The Deep Sea", opening[2]])) == "409 marked"
-    expect refusal(put_lines(book.editor, proof, opening)) == "409 marked"
-    expect refusal(put_lines(book.editor, proof, [opening[0]])) == "409 marked"
+    book = open_book("moby")
+    (proofs, proof) = ("{book.path}/proofs", "{book.path}/proofs/1")
+    body = json.object().put("lines", [call_me, years_ago]).finish()
+    expect book.typesetter.post(proofs, body).int_at("version") == 1
     expect_version(book, 1)
 
-    expect put_lines(book.editor, proof, [opening[0], opening[2], opening[1]]).status() == 200
-    expect book.author.get("{proof}/marks").body == marks
-  })
-}
-
-test "a mark holds the lines that the bill counts, and not the one whose start it ends at" {
-  with_server(() => {
-    book = open_book("moby", price: "2.50", free_lines: 0)
-    proof = book.upload(opening)
-    _ = add_mark(book.author, proof, :alteration, span(1, 17, 3, 0))
-    expect refusal(put_lines(book.editor, proof, ["Call me Ishmael! Some", opening[1], opening[2]]))
-      == "409 marked"
-    expect put_lines(book.editor, proof, [opening[0], opening[1], "Other"]).status() == 200
-    expect put_lines(book.editor, proof, [opening[0], opening[1]]).int_at("version") == 3
-  })
-}
-
-// Wherever the first proof or a page of its lines is shown, even an empty page.
-fn expect_version(book: TestBook, version: Int) {
-  expect book.author.get("{book.path}/proofs").int_at("items.0.version") == version
-  for from in [1, 2, 9] {
-    expect book.author.get("{book.path}/proofs/1/lines?from={from}").int_at("version") == version
-  }
-}
-
-test "a mark is refused unless it names the proof's version" {
-  with_server(() => {
-    book = open_book("moby", price: "2.50", free_lines: 0)
-    proof = "{book.path}/proofs/1"
-    lines: List<Text> = [heading, opening[0], opening[1]]
-    body = json.object().put("lines", [opening[0], opening[1]]).finish()
-    uploaded = book.typesetter.post("{book.path}/proofs", body)
-    (listed, first_page) = (book.author.get("{book.path}/proofs"), book.author.get("{proof}/lines"))
-    replaced = put_lines(book.editor, proof, lines)
-
-    unversioned = mark_body(:alteration, span(2, 0, 2, 5))
-    expect refusal(book.author.post("{proof}/marks", unversioned)) == "409 replaced"
-    for version in [1, 3, 0, -1] {
-      expect refusal(mark_version(book.author, proof, version, span(2, 0, 2, 5))) == "409 replaced"
-    }
-
-    expect book.author.get("{proof}/marks").int_at("items.size") == 0
-    expect uploaded.int_at("version") == 1 and first_page.int_at("version") == 1
-    expect listed.int_at("items.0.version") == 1 and replaced.int_at("version") == 2
+    lines: List<Text> = [heading, call_me, years_ago]
+    expect put_lines(book.editor, proof, lines).int_at("version") == 2
     expect_version(book, 2)
-
-    expect refusal(mark_version(book.author, proof, 1, span(9, 0, 9, 1))) == "409 replaced"
-    expect mark_version(book.author, proof, 2, span(9, 0, 9, 1)).status() == 400
-    marked = mark_version(book.author, proof, 2, span(3, 0, 3, 5))
-    expect marked.status() == 201 and marked.text_at("excerpt") == "years"
 
     expect put_lines(book.editor, proof, lines).int_at("version") == 3
     kill()
@@ -239,9 +268,38 @@ test "a mark is refused unless it names the proof's version" {
     expect_version(book, 3)
 
     expect release(book.editor, proof).int_at("version") == 3
-    expect refusal(mark_version(book.author, proof, 1, span(2, 0, 2, 5))) == "409 released"
-    expect book.typesetter.post("{book.path}/proofs", body).int_at("version") == 1
-    expect book.author.post("{book.path}/proofs/2/marks", unversioned).status() == 201
+    expect book.typesetter.post(proofs, body).int_at("version") == 1
+  })
+}
+
+test "a mark is refused unless it names the proof's version" {
+  with_server(() => {
+    book = open_book("moby")
+    proof = book.upload([call_me, years_ago])
+    lines: List<Text> = [heading, call_me, years_ago]
+    expect put_lines(book.editor, proof, lines).int_at("version") == 2
+
+    unversioned = mark_body(:alteration, span(2, 0, 2, 5))
+    expect refusal(book.author.post("{proof}/marks", unversioned)) == "409 replaced"
+    for version in [1, 3, 0, -1] {
+      reply = post_alteration(book.author, proof, version, span(2, 0, 2, 5))
+      expect refusal(reply) == "409 replaced"
+    }
+
+    expect book.author.get("{proof}/marks").int_at("items.size") == 0
+
+    // The version is looked at before the range.
+    expect refusal(post_alteration(book.author, proof, 1, span(9, 0, 9, 1))) == "409 replaced"
+    expect post_alteration(book.author, proof, 2, span(9, 0, 9, 1)).status() == 400
+    marked = post_alteration(book.author, proof, 2, span(3, 0, 3, 5))
+    expect marked.status() == 201 and marked.text_at("excerpt") == "years"
+
+    // A release is looked at before either, and the next round starts again from 1.
+    expect put_lines(book.editor, proof, lines).int_at("version") == 3
+    expect release(book.editor, proof).status() == 200
+    expect refusal(post_alteration(book.author, proof, 1, span(2, 0, 2, 5))) == "409 released"
+    next = book.upload([call_me, years_ago])
+    expect book.author.post("{next}/marks", unversioned).status() == 201
   })
 }
 
@@ -254,14 +312,14 @@ test "a replacement removes just the rejected marks whose lines it changes" {
     end = add_mark(book.proofreader, proof, :fix, span(3, 0, 3, 3))
     for mark in [wrong, end] { expect reject(book.editor, mark).status() == 200 }
 
-    lines: List<Text> = [opening[0], opening[1], "End"]
+    lines: List<Text> = [call_me, years_ago, "End"]
     refused = put_lines(book.editor, proof, lines)
     expect refusal(refused) == "409 marked"
+    expect refused.text_at("message").contains(" 2:0 ")  // That's the mark which is pending.
     expect book.editor.get("{proof}/marks").int_at("items.size") == 3
 
     expect reject(book.editor, file).status() == 200
     expect put_lines(book.editor, proof, lines).status() == 200
-    expect refused.text_at("message").contains(" 2:0 ")  // That's the mark which was pending.
     for mark in [wrong, file] { expect book.editor.get(mark).status() == 404 }
     kill()
     start([])

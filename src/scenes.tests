@@ -106,7 +106,8 @@ pub fn add_mark(
 
 pub fn id_of(path: Str) -> Str { path.cut_last('/').1 else panic("a path has a slash") }
 
-pub fn mark_version(author: TestClient, proof: Str, version: Int, range: Span) -> Reply {
+// Unlike `add_mark`, this returns the reply, which may be a refusal.
+pub fn post_alteration(author: TestClient, proof: Str, version: Int, range: Span) -> Reply {
   author.post("{proof}/marks", mark_body(:alteration, range, version: version))
 }
 
