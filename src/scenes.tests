@@ -77,6 +77,11 @@ pub fn lines_of(reader: TestClient, proof: Str) -> List<Text> {
 
 pub fn refusal(reply: Reply) -> Text { "{reply.status()} {reply.text_at("error")}" }
 
+// An amount as it's written in a reply.
+pub fn money(cents: Int) -> Text {
+  "{if cents < 0 { "-" } else { "" }}{cents.abs() / 100}.{(cents.abs() % 100).zero_pad(2)}"
+}
+
 // A range as a client would send it, which needn't be valid.
 pub data Span is json.Json { from: Place, to: Place }
 pub data Place { line: Int, offset: Int }

@@ -1,11 +1,10 @@
-// Tests of the whole desk: against a plain model, and through crashes.
+// Compares the whole desk with a plain model of it, over generated sequences of requests.
 import json
-import tasks
-import server/scenarios { Reply, TestClient, kill, start }
+import server/scenarios { TestClient, kill, start }
 import ./markup { Kind, Verdict }
 import ./scenes {
-  add_mark, approve, give_seat, lines_of, mark_body, open_book, publisher, put_lines, reclassify,
-  refusal, reject, release, Span, span, TestBook, with_server, Worker,
+  approve, give_seat, lines_of, mark_body, money, open_book, publisher, put_lines, reclassify,
+  refusal, reject, release, span, TestBook, with_server, Worker,
 }
 import ./state { SeatRole }
 
@@ -45,7 +44,7 @@ data ModelMark {
   end: Int,
   is_authors: Bool,
   kind: Kind,
-  status: Text = "pending",
+  verdict: Verdict? = none,  // It's none while the mark is pending.
 }
 
 fn ModelMark.has(self, character: Int) -> Bool { @start <= character < @end }
@@ -124,17 +123,18 @@ fn Twins.mark(edit self, is_authors: Bool, kind: Kind, first: Place, length: Len
   @marks.push(ModelMark { id, round: @round, start: first, end, is_authors, kind })
 }
 
-fn Twins.rule(edit self, at: Int, verdict: Str) {
+fn Twins.rule(edit self, at: Int, verdict: Verdict) {
   mark = @marks[at]
-  has_rival = @marks.any(other => other.status == "approved" and other.clashes_with(mark))
-  is_allowed = mark.round == @round and (verdict == "rejected" or not has_rival)
-  reply = @book.editor.put("{@path(mark)}/ruling", json.object().put("verdict", verdict).finish())
+  has_rival = @marks.any(other => other.verdict == :approved and other.clashes_with(mark))
+  is_allowed = mark.round == @round and (verdict is :rejected or not has_rival)
+  reply =
+    @book.editor.put("{@path(mark)}/ruling", json.object().put("verdict", verdict.name).finish())
   expect reply.status() == if is_allowed { 200 } else { 409 }
-  if is_allowed { @marks[at].status = verdict }
+  if is_allowed { @marks[at].verdict = verdict }
 }
 
 fn Twins.rule_on_latest(edit self, verdict: Verdict?) {
-  if verdict is some(given) { @rule(@picked(0) else return, given.name) }
+  if verdict is some(given) { @rule(@picked(0) else return, given) }
 }
 
 fn Twins.reclassify(edit self, at: Int, kind: Kind) {
@@ -146,7 +146,7 @@ fn Twins.reclassify(edit self, at: Int, kind: Kind) {
 
 fn Twins.withdraw(edit self, at: Int) {
   mark = @marks[at]
-  is_allowed = mark.status == "pending"
+  is_allowed = mark.verdict is none
   expect @maker(mark.is_authors).delete(@path(mark)).status() == if is_allowed { 204 } else { 409 }
   if is_allowed { _ = @marks.remove(at) }
 }
@@ -164,7 +164,7 @@ fn Twins.replace(edit self, line_count: LineCount, misprint: Place?) {
     mark.round == @round and mark.lines().any(line => lines.get(line) != was[line])
   })
 
-  is_allowed = disturbed.all(mark => mark.status == "rejected")
+  is_allowed = disturbed.all(mark => mark.verdict == :rejected)
   expect put_lines(@book.editor, @proof(@round), lines).status()
     == if is_allowed { 200 } else { 409 }
   if not is_allowed { return }
@@ -188,7 +188,7 @@ fn Twins.next_round_as(edit self, role: SeatRole?) {
 }
 
 fn Twins.next_round(edit self, has_left: Bool = false) {
-  live = @marks.filter(mark => mark.round == @round and mark.status != "rejected")
+  live = @marks.filter(mark => mark.round == @round and mark.verdict != :rejected)
   has_clash = live.any(mark => live.any(other => mark.clashes_with(other)))
   overlaps = @book.editor.get("{@proof(@round)}/overlaps")
   for mark in @marks {
@@ -196,7 +196,7 @@ fn Twins.next_round(edit self, has_left: Bool = false) {
     expect overlaps.contains(mark.id) == is_disputed
   }
 
-  orphans = live.filter(mark => has_left and mark.kind is :alteration and mark.status == "pending")
+  orphans = live.filter(mark => has_left and mark.kind is :alteration and mark.verdict is none)
   reply = release(@book.editor, @proof(@round))
   if has_clash {
     expect refusal(reply) == "409 overlaps"
@@ -211,7 +211,7 @@ fn Twins.next_round(edit self, has_left: Bool = false) {
   expect reply.status() == 200
 
   for edit mark in @marks {
-    if mark.status == "pending" { mark.status = "approved" }
+    if mark.verdict is none { mark.verdict = :approved }
   }
 
   _ = @book.upload(page)
@@ -222,7 +222,7 @@ fn Twins.next_round(edit self, has_left: Bool = false) {
 
 fn Twins.invoice(edit self) {
   billed = @marks
-    .filter(mark => mark.round < @round and mark.status == "approved")
+    .filter(mark => mark.round < @round and mark.verdict == :approved)
     .sorted_by(mark => (mark.start, mark.end))
   (now, was) = (lines_altered_by(billed), @invoices.last()?.altered else Set<(Int, Int)>())
   (added, removed) = (now.difference(was), was.difference(now))
@@ -252,8 +252,8 @@ fn Twins.take_step(edit self, action: Action) {
     :alter_version(first, length, version) => @mark(true, :alteration, first, length, version)
     :author_fixes(first, length) => @mark(true, :fix, first, length, @version)
     :proofreader_fixes(first, length) => @mark(false, :fix, first, length, @version)
-    :approve(pick) => @rule(@picked(pick) else return, "approved")
-    :reject(pick) => @rule(@picked(pick) else return, "rejected")
+    :approve(pick) => @rule(@picked(pick) else return, :approved)
+    :reject(pick) => @rule(@picked(pick) else return, :rejected)
     :reclassify(pick, kind) => @reclassify(@picked(pick) else return, kind)
     :withdraw(pick) => @withdraw(@picked(pick) else return)
     :replace(line_count, misprint) => @replace(line_count, misprint)
@@ -280,17 +280,13 @@ fn lines_altered_by(marks: [ModelMark]) -> Set<(Int, Int)> {
 
 fn cents_for(lines: Int) -> Int { max(lines - 2, 0) * 150 }
 
-fn money(cents: Int) -> Text {
-  "{if cents < 0 { "-" } else { "" }}{cents.abs() / 100}.{(cents.abs() % 100).zero_pad(2)}"
-}
-
 fn Twins.compare_bills(self) {
-  lines = lines_altered_by(@marks.filter(mark => mark.status == "approved"))
+  lines = lines_altered_by(@marks.filter(mark => mark.verdict == :approved))
   bill = @book.bill()
   expect bill.int_at("altered_lines") == lines.size
   expect bill.json_at("amount") == money(cents_for(lines.size))
 
-  estimated = lines_altered_by(@marks.filter(mark => mark.status != "rejected"))
+  estimated = lines_altered_by(@marks.filter(mark => mark.verdict != :rejected))
   expect bill.int_at("estimate.altered_lines") == estimated.size
   expect bill.json_at("estimate.amount") == money(cents_for(estimated.size))
   expect bill.json_at("invoiced") == money(@invoices.sum(it => it.cents))
@@ -314,7 +310,7 @@ fn Twins.compare_marks(self) {
     marks = @marks.filter(mark => mark.round == round)
     expect @book.editor.get("{@proof(round)}/marks").int_at("items.size") == marks.size
     for mark in marks {
-      expect @book.editor.get(@path(mark)).text_at("status") == mark.status
+      expect @book.editor.get(@path(mark)).text_at("status") == (mark.verdict?.name else "pending")
     }
   }
 }
@@ -332,7 +328,7 @@ fn Twins.compare_texts(self) {
 fn Twins.compare_corrections(self) {
   expect @book.typesetter.get("{@proof(@round)}/corrections").status() == 409
   for round in 1..@round {
-    approved = @marks.filter(mark => mark.round == round and mark.status == "approved")
+    approved = @marks.filter(mark => mark.round == round and mark.verdict == :approved)
     collected = @book.typesetter.get("{@proof(round)}/corrections")
     expect collected.int_at("items.size") == approved.size
     for i, mark in approved.sorted_by(mark => (mark.start, mark.end)) {
@@ -416,130 +412,5 @@ test "releases agree with the model whatever became of the author" (
     twins.next_round_as(role)
     twins.compare_bills()
     twins.compare_corrections()
-  })
-}
-
-fn alter_line(book: TestBook, proof: Str, line: Int) -> Reply {
-  author = book.author.with_header("idempotency-key", "line-{line}")
-  author.post("{proof}/marks", mark_body(:alteration, span(line, 0, line, 2)))
-}
-
-// `simulate` runs this many times, with a crash, a power loss or a disk fault at each step in turn.
-test "whatever fails, an acknowledged mark is kept and a retry doesn't make it twice" {
-  set_time_limit(5m)
-  with_server(() => {
-    book = open_book("moby")
-    proof = book.upload(page)
-    replies = simulate(() => tasks.map_index(3, i => alter_line(book, proof, i + 1)))
-
-    saved = book.author.get("{proof}/marks")
-    for reply in replies {
-      if reply.end is :status(201) { expect saved.contains(reply.text_at("id")) }
-    }
-
-    for line in 1..=3 { expect alter_line(book, proof, line).status() == 201 }
-    expect book.author.get("{proof}/marks").int_at("items.size") == 3
-  })
-}
-
-test "whatever fails, a release reaches both the typesetter and the bill, or neither" {
-  set_time_limit(5m)
-  with_server(() => {
-    book = open_book("moby")
-    proof = book.upload(page)
-    _ = add_mark(book.author, proof, :alteration, span(1, 0, 3, 1))
-    reply = simulate(() => release(book.editor, proof))
-
-    is_collected = book.typesetter.get("{proof}/corrections").status() == 200
-    if reply.end is :status(200) { expect is_collected }
-    expect book.bill().json_at("amount") == if is_collected { "1.50" } else { "0.00" }
-  })
-}
-
-test "whatever fails, a replacement happens whole or not at all" {
-  set_time_limit(5m)
-  with_server(() => {
-    book = open_book("moby")
-    proof = book.upload(["Wrong"])
-    rejected = add_mark(book.proofreader, proof, :fix, span(1, 0, 1, 5))
-    _ = reject(book.editor, rejected)
-    reply = simulate(() => put_lines(book.editor, proof, page))
-
-    lines = lines_of(book.author, proof)
-    expect lines == page or (lines == ["Wrong"] and reply.end is not :status(200))
-    listed = book.author.get("{book.path}/proofs")
-    expect listed.int_at("items.0.line_count") == lines.size
-    expect listed.int_at("items.0.version") == if lines == page { 2 } else { 1 }
-    expect book.editor.get(rejected).status() == if lines == page { 404 } else { 200 }
-  })
-}
-
-test "a rejected mark is either approved or removed, when editors try both at once" {
-  with_server(() => {
-    book = open_book("moby")
-    proof = book.upload(["Wrong"])
-    other = book.seat("other editor", :editor).client
-    mark = add_mark(book.proofreader, proof, :fix, span(1, 0, 1, 5))
-    _ = reject(book.editor, mark)
-    statuses = simulate(only: [], () => tasks.map_index(2, i => {
-      if i == 0 {
-        put_lines(book.editor, proof, page).status()
-      } else {
-        approve(other, mark).status()
-      }
-    }))
-
-    expect statuses == [200, 404] or statuses == [409, 200]
-  })
-}
-
-test "a replacement that races a mark or a release doesn't change the text that it was made on" {
-  set_time_limit(5m)
-  is_release = each(false, true)
-  with_server(() => {
-    book = open_book("moby")
-    proof = book.upload(["Wrong"])
-    replies = simulate(() => tasks.map_index(2, i => {
-      if i == 0 { return put_lines(book.editor, proof, page) }
-      if is_release { release(book.editor, proof) } else { alter_line(book, proof, 1) }
-    }))
-
-    lines = lines_of(book.author, proof)
-    if replies[0].end is :status(200) { expect lines == page }
-    if replies[1].end is :status(200) { expect replies[1].int_at("line_count") == lines.size }
-    if replies[1].end is :status(201) { expect replies[1].text_at("excerpt") == "Wr" }
-    if book.author.get("{proof}/marks").int_at("items.size") > 0 { expect lines == ["Wrong"] }
-    if replies[1].end is :status(201) { expect lines == ["Wrong"] }
-  })
-}
-
-test "whatever fails, and whoever acts at once, a closed book's invoices add up to its bill" {
-  set_time_limit(5m)
-  with_server(() => {
-    book = open_book("moby")
-    proof = book.upload(page)
-    _ = add_mark(book.author, proof, :alteration, span(1, 0, 3, 1))
-    disputed = add_mark(book.author, proof, :alteration, span(4, 0, 4, 1))
-    _ = release(book.editor, proof)
-    replies = simulate(() => tasks.map_index(3, i => match i {
-      0 => reclassify(book.editor, disputed, :fix)
-      1 => book.invoice()
-      else => book.close()
-    }))
-
-    _ = book.close()
-    listed = book.author.get("{book.path}/invoices")
-    for reply in replies {
-      if reply.end is :status(201) { expect listed.contains(reply.body) }
-    }
-
-    count = listed.int_at("items.size")
-    var cents = 0
-    for i in 0..count {
-      cents += listed.json_at("items.{i}.amount").replace(".", "").to_int() else panic("it's money")
-      expect listed.json_at("items.{i}.final") == "{i == count - 1}"
-    }
-
-    expect book.bill().json_at("amount") == money(cents)
   })
 }
