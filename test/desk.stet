@@ -9,6 +9,8 @@ import web
 
 pub const publisher_token = "the-publishers-own-long-token"
 
+pub type Price = Decimal(2)
+
 data Hired is Json { id: Text, token: Text }
 pub data Made is Json { id: Text }
 
@@ -34,6 +36,20 @@ pub fn client(token: Str) -> web.Client {
 
 pub fn put(body: Str) -> web.Request {
   web.Request { method: "PUT", body: :bytes("application/json", body.bytes) }
+}
+
+pub fn post(body: Str) -> web.Request { web.Request { ..put(body), method: "POST" } }
+
+// Returns the new book's id.
+pub fn open_book(free_lines: Int = 0, price: Price = 2.50) -> Text {
+  contract = json.object().put("free_lines", free_lines).put("price_per_line", price)
+  terms = json.object().put("title", "Moby").object("contract", contract).finish()
+  client(publisher_token).post_json<Made>("/books", terms).id
+}
+
+// The body of an upload or a replacement, whose lines are all the same.
+pub fn text_of(line_count: Size, line: Str) -> Text {
+  json.object().put("lines", List.filled(line_count, copy line)).finish()
 }
 
 pub fn seat(book: Str, role: Str) -> web.Client {

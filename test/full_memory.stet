@@ -3,16 +3,9 @@ import exec
 import json
 import tasks
 import web
-import ./desk { check, client, Made, mark, publisher_token, put, seat, start }
+import ./desk { check, Made, mark, open_book, post, put, seat, start, text_of }
 
 const max_rounds = 50
-
-fn open_book() -> Text {
-  terms = `{"title":"Moby","contract":{"free_lines":0,"price_per_line":2.50}}`
-  client(publisher_token).post_json<Made>("/books", terms).id
-}
-
-fn post(body: Str) -> web.Request { web.Request { ..put(body), method: "POST" } }
 
 // Unlike `request`, this doesn't fail for a refusal.
 fn reply(sender: web.Client, path: Url, request: web.Request) -> web.Response {
@@ -39,7 +32,7 @@ fn fill_memory(author: web.Client, book: Str) {
     editor = seat(other, "editor")
     var round = 1
     for _ in 0..max_rounds {
-      lines = json.object().put("lines", List.filled(line_count, "whale ".repeat(27))).finish()
+      lines = text_of(line_count, "whale ".repeat(27))
       if reply(editor, "/books/{other}/proofs", post(lines)).status == 201 {
         _ = reply(editor, "/books/{other}/proofs/{round}/release", post(""))
         round += 1

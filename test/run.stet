@@ -4,53 +4,126 @@ import exec
 import json
 import tasks
 import web
-import ./desk { check, client, Made, mark, publisher_token, put, seat, start }
+import ./desk { check, client, Made, mark, open_book, publisher_token, put, seat, start, text_of }
 
 const line_count = 100_000
 const mark_count = 20_000
+const highest_price: desk.Price = 1_000_000
 
-fn open_dear_book() -> Text {
-  terms = `{"title":"Emma","contract":{"free_lines":0,"price_per_line":1000000}}`
-  client(publisher_token).post_json<Made>("/books", terms).id
+fn main() {
+  var server = start()
+  largest = mark_up_largest_proof()
+  release_largest_proof(largest)
+
+  // All of that is really on the disk.
+  _ = exec.stop(server, :kill, 0s)
+  server = start()
+  collect_and_bill(largest.book)
+
+  rivals = mark_everything_many_times()
+  estimate_rivals(rivals.book)
+  remove_rivals(rivals)
+
+  invoice_largest_book()
+  check(exec.stop(server, :term, 10s) is :exited(0), "the server stops cleanly")
 }
 
-fn short_lines() -> Text {
-  json.object().put("lines", List.filled(line_count, "a")).finish()
+data Book { id: Text, author: web.Client, editor: web.Client, typesetter: web.Client }
+
+fn staff(id: Str) -> Book {
+  Book {
+    id,
+    author: seat(id, "author"),
+    editor: seat(id, "editor"),
+    typesetter: seat(id, "typesetter"),
+  }
 }
 
-fn replace_lines(editor: web.Client, book: Str, lines: List<Text>) {
-  body = json.object().put("lines", lines).finish()
-  reply = json.parse(editor.request("/books/{book}/proofs/1/lines", put(body)).body)
-  check(reply.at("line_count").int() == lines.size, "the proof has its new lines")
+fn Book.replace_lines(self, count: Size, line: Str) {
+  reply = @editor.request("/books/{@id}/proofs/1/lines", put(text_of(count, line)))
+  check(json.parse(reply.body).at("line_count").int() == count, "the proof has its new lines")
 }
 
-// Each of the author's marks covers all of the proof.
-fn estimate_and_remove_rivals() {
-  book = open_dear_book()
-  (author, editor) = (seat(book, "author"), seat(book, "editor"))
-  _ = editor.post_json<json.Tree>("/books/{book}/proofs", short_lines())
+// Returns the id of the author's new mark.
+fn Book.add_mark(self, body: Str) -> Text {
+  @author.post_json<Made>("/books/{@id}/proofs/1/marks", body).id
+}
+
+fn Book.reject(self, id: Str) {
+  _ = @editor.request("/books/{@id}/proofs/1/marks/{id}/ruling", put(`{"verdict":"rejected"}`))
+}
+
+fn Book.bill(self) -> json.Doc { json.parse(@author.get("/books/{@id}/bill").body) }
+
+// A book whose first proof has the most marks that its author may make. `rivals` has the ids of
+// those that cover all of it.
+data MarkedBook { book: Book, rivals: List<Text> }
+
+// One mark overlaps all the others, which each alter five lines.
+fn mark_up_largest_proof() -> MarkedBook {
+  book = staff(open_book(free_lines: 100))
+  wrong = text_of(line_count, "wrong ".repeat(27))
+  _ = book.typesetter.post_json<json.Tree>("/books/{book.id}/proofs", wrong)
+  line = "whale ".repeat(27)
+  book.replace_lines(line_count, line)
+
+  rival = book.add_mark(mark("alteration", 1, line_count + 1, "🐋".repeat(5_000), version: 2))
+  _ = tasks.map_index(mark_count - 1, 32, i => {
+    book.add_mark(mark("alteration", 5 * i + 1, 5 * i + 6, "fish", version: 2))
+  })
+
+  book.replace_lines(line_count, line)  // This time, each mark's lines have to be kept.
+  MarkedBook { book, rivals: [rival] }
+}
+
+fn release_largest_proof(marked: MarkedBook) {
+  book = marked.book
+  overlaps = json.parse(book.editor.get("/books/{book.id}/proofs/1/overlaps").body)
+  check(overlaps.at("items").item(0).at("marks").items().count() == mark_count, "all overlap")
+  for rival in marked.rivals { book.reject(rival) }
+
+  // The author has made all the marks that they may, and that doesn't stop anyone else.
+  fix = mark("fix", line_count, line_count + 1, "whale", version: 3)
+  _ = seat(book.id, "proofreader").post_json<Made>("/books/{book.id}/proofs/1/marks", fix)
+  _ = book.editor.post("/books/{book.id}/proofs/1/release", :empty)
+}
+
+fn collect_and_bill(book: Book) {
+  var collected = 0, next: Int? = 1
+  while next is some(from) {
+    reply = book.typesetter.get("/books/{book.id}/proofs/1/corrections?limit=1000&from={from}")
+    page = json.parse(reply.body)
+    collected += page.at("items").items().count()
+    next = page.at("next").opt_int()
+  }
+
+  check(collected == mark_count, "every approved mark is collected")
+  check(book.bill().at("amount").json() == "249737.50", "99,895 lines are charged")
+}
+
+fn mark_everything_many_times() -> MarkedBook {
+  book = staff(open_book(price: highest_price))
+  _ = book.editor.post_json<json.Tree>("/books/{book.id}/proofs", text_of(line_count, "a"))
   everything = mark("alteration", 1, line_count + 1, "b")
-  rivals = tasks.map_index(mark_count, 32, _ => {
-    author.post_json<Made>("/books/{book}/proofs/1/marks", everything)
-  })
+  rivals = tasks.map_index(mark_count, 32, _ => book.add_mark(everything))
+  MarkedBook { book, rivals }
+}
 
-  bill = json.parse(author.get("/books/{book}/bill").body)
-  check(bill.at("estimate").at("altered_lines").int() == line_count, "each line is estimated once")
+fn estimate_rivals(book: Book) {
+  estimated = book.bill().at("estimate").at("altered_lines").int()
+  check(estimated == line_count, "each line is estimated once")
+}
 
-  _ = tasks.map_index(mark_count, 32, i => {
-    editor.request(
-      "/books/{book}/proofs/1/marks/{rivals[i].id}/ruling",
-      put(`{"verdict":"rejected"}`),
-    ).status
-  })
-
-  replace_lines(editor, book, List.filled(line_count - 1, "a"))  // Only the last line is dropped.
-  left = json.parse(editor.get("/books/{book}/proofs/1/marks").body)
+fn remove_rivals(marked: MarkedBook) {
+  MarkedBook { book, rivals } = marked
+  _ = tasks.map_index(rivals.size, 32, i => book.reject(rivals[i]))
+  book.replace_lines(line_count - 1, "a")  // Only the last line is dropped.
+  left = json.parse(book.editor.get("/books/{book.id}/proofs/1/marks").body)
   check(left.at("items").items().count() == 0, "every rejected mark is removed")
 }
 
 fn invoice_largest_book() {
-  (book, lines) = (open_dear_book(), short_lines())
+  (book, lines) = (open_book(price: highest_price), text_of(line_count, "a"))
   (publisher, author, editor) =
     (client(publisher_token), seat(book, "author"), seat(book, "editor"))
   everything = mark("alteration", 1, line_count + 1, "b")
@@ -75,61 +148,4 @@ fn invoice_largest_book() {
   check(last.at("amount").json() == "0.00", "nothing is charged twice")
   no_lines = json.parse(author.get("/books/{book}/invoices/2/lines").body)
   check(no_lines.at("items").items().count() == 0, "the final invoice has no lines")
-}
-
-fn main() {
-  var server = start()
-  terms = `{"title":"Moby","contract":{"free_lines":100,"price_per_line":2.50}}`
-  book = client(publisher_token).post_json<Made>("/books", terms).id
-  (author, editor, typesetter) =
-    (seat(book, "author"), seat(book, "editor"), seat(book, "typesetter"))
-
-  lines = List.filled(line_count, "whale ".repeat(27))
-  _ = typesetter.post_json<json.Tree>(
-    "/books/{book}/proofs",
-    json.object().put("lines", List.filled(line_count, "wrong ".repeat(27))).finish(),
-  )
-
-  replace_lines(editor, book, lines)
-
-  // One mark overlaps all the others, which each alter five lines.
-  everything = mark("alteration", 1, line_count + 1, "🐋".repeat(5_000), version: 2)
-  rival = author.post_json<Made>("/books/{book}/proofs/1/marks", everything).id
-  _ = tasks.map_index(mark_count - 1, 32, i => {
-    author.post_json<Made>(
-      "/books/{book}/proofs/1/marks",
-      mark("alteration", 5 * i + 1, 5 * i + 6, "fish", version: 2),
-    )
-  })
-
-  replace_lines(editor, book, lines)  // This time, each mark's lines have to be kept.
-  overlaps = json.parse(editor.get("/books/{book}/proofs/1/overlaps").body)
-  check(overlaps.at("items").item(0).at("marks").items().count() == mark_count, "all overlap")
-
-  _ = editor.request("/books/{book}/proofs/1/marks/{rival}/ruling", put(`{"verdict":"rejected"}`))
-
-  // The author has made all the marks that they may, and that doesn't stop anyone else.
-  fix = mark("fix", line_count, line_count + 1, "whale", version: 3)
-  _ = seat(book, "proofreader").post_json<Made>("/books/{book}/proofs/1/marks", fix)
-  _ = editor.post("/books/{book}/proofs/1/release", :empty)
-
-  // All of that is really on the disk.
-  _ = exec.stop(server, :kill, 0s)
-  server = start()
-
-  var collected = 0, next: Int? = 1
-  while next is some(from) {
-    page =
-      json.parse(typesetter.get("/books/{book}/proofs/1/corrections?limit=1000&from={from}").body)
-    collected += page.at("items").items().count()
-    next = page.at("next").opt_int()
-  }
-
-  check(collected == mark_count, "every approved mark is collected")
-  bill = json.parse(author.get("/books/{book}/bill").body)
-  check(bill.at("amount").json() == "249737.50", "99,895 lines are charged")
-
-  estimate_and_remove_rivals()
-  invoice_largest_book()
-  check(exec.stop(server, :term, 10s) is :exited(0), "the server stops cleanly")
 }
