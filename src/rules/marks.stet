@@ -97,37 +97,63 @@ fn State.is_within_quota(self, book: Str, round: Int, maker: Str) -> Bool {
 
 // A mark is either withdrawn, or removed along with the replacement of its proof's text.
 fn removal_rules(before: State, after: State, edit tx: Tx) {
-  State { proofs, texts, marks, .. } = after
+  State { proofs, marks, .. } = after
 
-  withdrawn_by_right = marks.all_changes(before.marks, ((book, round, _), old_row, new_row) => {
-    if new_row is not none or is_replaced(before, after, book, round) { return true }
-    mark = opened(old_row, private_rows.read_as(book)) else return true
-    mark.proposal.maker == tx.user_id and mark.ruling is none
+  // A replacement may remove a great many marks, so this goes through them only once.
+  replaces_nothing = proofs.all_changes(before.proofs, ((book, round), _, _) => {
+    not is_replaced(before, after, book, round)
   })
 
-  kept_withdrawn_by_right =
-    tx.keeps_rule("only its maker withdraws a mark, and not once it's ruled on", withdrawn_by_right)
-  proved require kept_withdrawn_by_right
-
-  removed_by_right = proofs.all_changes(before.proofs, ((book, round), _, _) => {
-    if not is_replaced(before, after, book, round) { return true }
-    reader = private_rows.read_as(book)
-    disturbed = texts.read((book, round), row => {
-      before.disturbed_marks(reader, round, contents(row, reader).lines)
-    }) else return false
-
-    marks.all_changes(before.marks, (key, _, new_row) => {
-      new_row is not none
-        or (key.0, key.1) != (book, round)
-        or disturbed.get(key.2)?.stands() == false
+  removed_by_right = if replaces_nothing {
+    marks.all_changes(before.marks, (key, old_row, new_row) => {
+      new_row is not none or is_withdrawn_or_replaced(before, after, tx.user_id, key, old_row)
     })
-  })
+  } else {
+    proofs.all_changes(before.proofs, ((book, round), _, _) => {
+      not is_replaced(before, after, book, round)
+        or replacement_removes_by_right(before, after, tx.user_id, book, round)
+    })
+  }
 
   kept_removed_by_right = tx.keeps_rule(
-    "a replacement removes only rejected marks whose lines it changes",
+    "a mark is removed only by its maker, or once it's rejected and its lines change",
     removed_by_right,
   )
   proved require kept_removed_by_right
+}
+
+// Only its maker withdraws a mark, and not once it's ruled on.
+fn is_withdrawn_or_replaced(
+  before: State,
+  after: State,
+  person: Str,
+  key: (Text, Int, Text),
+  row: Private<Mark>?,
+) -> Bool {
+  if is_replaced(before, after, key.0, key.1) { return true }
+  mark = opened(row, private_rows.read_as(key.0)) else return true
+  mark.proposal.maker == person and mark.ruling is none
+}
+
+// Of this proof's marks, only rejected ones that its new text disturbs may go. Another proof's has
+// to be withdrawn, unless that text is replaced too.
+fn replacement_removes_by_right(
+  before: State,
+  after: State,
+  person: Str,
+  book: Str,
+  round: Int,
+) -> Bool {
+  reader = private_rows.read_as(book)
+  disturbed = after.texts.read((book, round), row => {
+    before.disturbed_marks(reader, round, contents(row, reader).lines)
+  }) else return false
+
+  after.marks.all_changes(before.marks, (key, old_row, new_row) => {
+    if new_row is not none { return true }
+    if (key.0, key.1) == (book, round) { return disturbed.get(key.2)?.stands() == false }
+    is_withdrawn_or_replaced(before, after, person, key, old_row)
+  })
 }
 
 // This goes by the version, since a replacement may leave the text as it is.
